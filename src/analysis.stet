@@ -1,0 +1,86 @@
+// Dictionary entries, and the cutting of a word into parts that stand for them.
+import unicode
+import ./refusal { refusal }
+import ./spelling { form_of, letter_form }
+
+// The marks that a gloss can't have are those that printed texts use around glosses.
+pub type Gloss = Text where is_gloss(it)
+
+fn is_gloss(text: Str) -> Bool {
+  not text.is_empty()
+    and not text.starts_with("?")
+    and not text.starts_with("*")
+    and text.char_list()
+      .all(c => not (c.is_space() or c.is_unsafe_to_print() or c is '-' | '+' | '='))
+}
+
+// A form with one meaning. It's typed and printed as `wok=work`.
+pub data Entry { form: Text, gloss: Gloss }
+
+// A piece of one word, as it was transcribed there.
+pub data Part { spelling: Text, gloss: Gloss }
+
+pub fn Part.entry(self) -> Entry { Entry { form: form_of(@spelling), gloss: @gloss } }
+
+pub fn entries_of(parts: [Part]) -> List<Entry> { parts.map(part => part.entry()) }
+
+pub fn Entry.notation(self) -> Text { "{@form}={@gloss}" }
+
+pub fn notation(entries: [Entry]) -> Text { entries.map(entry => entry.notation()).join(" ") }
+
+pub fn parse_gloss(typed: Str) -> Gloss {
+  Gloss.of(typed) else fail refusal(
+    "a gloss can't be empty, begin with ? or *, or have a space, -, + or = in it. Join its words with dots, as in go.down"
+  )
+}
+
+pub fn parse_entry(typed: Str) -> Entry {
+  (spelling, gloss) = typed.cut_last('=')
+  form = form_of(spelling)
+  if not form.is_empty() and gloss is some(label) {
+    return Entry { form, gloss: parse_gloss(label) }
+  }
+
+  fail refusal("write {typed} as FORM=GLOSS, as in wok=work")
+}
+
+// True if the parts, put end to end, are the spelling byte for byte.
+pub fn spell(parts: [Part], spelling: Str) -> Bool {
+  parts.flat_map(part => copy part.spelling.bytes) == spelling.bytes
+}
+
+// Cuts a spelling into one part for each entry, or returns none if their forms don't make it up.
+// Every analysis is made here, whether it was typed, suggested or revised.
+pub fn cut(spelling: Str, entries: [Entry]) -> List<Part>? {
+  claim if result is some(parts) { spell(parts, spelling) }
+  claim if result is some(parts) { parts.size == entries.size }
+
+  var parts = List<Part>(), start = 0
+  for entry in entries {
+    invariant 0 <= start <= spelling.size
+    invariant parts.flat_map(part => copy part.spelling.bytes) == spelling.bytes[..start]
+
+    size = try prefix_size(spelling[start..], entry.form)
+    parts.push(Part { spelling: spelling[start..start + size], gloss: entry.gloss })
+    start += size
+  }
+
+  if start == spelling.size { parts } else { none }
+}
+
+// Returns how many bytes at the start of `spelling` have this form. A letter keeps its accents, and
+// a hyphen that was transcribed between two parts stays with the first.
+fn prefix_size(spelling: Str, form: Str) -> Size? {
+  var wanted = form, size = 0
+  for letter in unicode.graphemes(spelling) {
+    if not wanted.is_empty() {
+      wanted = try wanted.strip_prefix(letter_form(letter))
+    } else if letter != "-" {
+      break
+    }
+
+    size += letter.size
+  }
+
+  if wanted.is_empty() and size > 0 { size } else { none }
+}

@@ -1,0 +1,26 @@
+fn pieces(spelling: Str, typed: Str) -> Text? {
+  entries = typed.words().map(entry => parse_entry(entry))
+  (try cut(spelling, entries)).map(part => part.spelling).join("|")
+}
+
+test "parts keep the word's own capitals, accents and apostrophes" {
+  expect pieces("Wokim", "wok=work IM=TR") == "Wok|im"
+  expect pieces("ke\u{301}ŋa", "ké=see ŋa=PST") == "ke\u{301}|ŋa"
+  expect pieces("ma’a", "ma=eat 'a=PL") == "ma|’a"
+}
+
+test "a transcribed hyphen is inside a part, or ends one" {
+  expect pieces("wara-wara", "wara=water wara=water") == "wara-|wara"
+  expect pieces("wara-warane", "wara-wara=dragonfly -ne=LOC") == "wara-wara|ne"
+}
+
+test "entries that don't make up the word are refused" {
+  expect pieces("wokim", each("", "wok=work", "wok=work im=TR a=PL", "im=TR wok=work")) is none
+  expect pieces("ke\u{301}", each("ke=see", "ke=see \u{301}=PST")) is none
+}
+
+test "an entry needs a form and a gloss that can be printed unambiguously" {
+  expect parse_entry("a=b=go.down") == Entry { form: "a=b", gloss: "go.down" }
+  typed = each("wok", "=work", "-=work", "wok=", "wok=go down", "wok=a-b", "wok=?a", "wok=a\u{1b}")
+  expect parse_entry(typed) fails _
+}
