@@ -44,21 +44,35 @@ pub fn parse_entry(typed: Str) -> Entry {
   fail refusal("write {typed} as FORM=GLOSS, as in wok=work")
 }
 
-// True if the parts, put end to end, are the spelling byte for byte.
+pub spec fn joined(parts: [Part]) -> [u8] { parts.flat_map(part => part.spelling.bytes) }
+
+// True if the parts, put end to end, are the spelling byte for byte. This is run on each saved word
+// as it's read.
 pub fn spell(parts: [Part], spelling: Str) -> Bool {
-  parts.flat_map(part => copy part.spelling.bytes) == spelling.bytes
+  claim result == (joined(parts) == spelling.bytes)
+
+  var start = 0
+  for at, part in parts {
+    invariant 0 <= start <= spelling.size and joined(parts[..at]) == spelling.bytes[..start]
+
+    prove joined(parts) == joined(parts[..at]) + part.spelling.bytes + joined(parts[at + 1..])
+    if not spelling.bytes[start..].starts_with(part.spelling) { return false }
+    start += part.spelling.size
+  }
+
+  start == spelling.size
 }
 
 // Cuts a spelling into one part for each entry, or returns none if their forms don't make it up.
 // Every analysis is made here, whether it was typed, suggested or revised.
 pub fn cut(spelling: Str, entries: [Entry]) -> List<Part>? {
-  claim if result is some(parts) { spell(parts, spelling) }
+  claim if result is some(parts) { joined(parts) == spelling.bytes }
   claim if result is some(parts) { parts.size == entries.size }
 
   var parts = List<Part>(), start = 0
   for entry in entries {
     invariant 0 <= start <= spelling.size
-    invariant parts.flat_map(part => copy part.spelling.bytes) == spelling.bytes[..start]
+    invariant joined(parts) == spelling.bytes[..start]
 
     size = try prefix_size(spelling[start..], entry.form)
     parts.push(Part { spelling: spelling[start..start + size], gloss: entry.gloss })

@@ -1,0 +1,68 @@
+// A text, and how it's read from a transcript: one utterance on each line, optionally followed by
+// a line that begins with > and holds its free translation.
+import unicode
+import ./refusal { refusal }
+import ./word { Word }
+
+// `opening` is any punctuation that stands alone before the first word, or with no word at all.
+pub data Line { opening: Text = "", words: List<Word>, translation: Text = "" }
+
+pub data Transcript { name: Name, is_private: Bool, lines: List<Line> }
+
+pub type Name = Text where is_name(it), "has to be letters, digits, dots, dashes or underscores"
+
+fn is_name(text: Str) -> Bool {
+  not text.is_empty()
+    and text.char_list().all(c => unicode.is_letter(c) or c.is_digit() or c is '.' | '-' | '_')
+}
+
+// Apostrophes and single quotes aren't here, since many orthographies use them as letters.
+fn is_punctuation(c: Char) -> Bool {
+  c is '.' | ',' | ';' | ':' | '!' | '?' | '…' | '-' | '–' | '—' | '/' | '*'
+    or c is '"' | '“' | '”' | '„' | '«' | '»' | '(' | ')' | '[' | ']'
+}
+
+// The line as it was transcribed, with single spaces.
+pub fn Line.written(self) -> Text {
+  words = @words.map(word => word.written()).join(" ")
+  if @opening.is_empty() or words.is_empty() { @opening + words } else { "{@opening} {words}" }
+}
+
+pub fn parse_line(utterance: Str) -> Line {
+  var line = Line { words: [] }
+  for token in unicode.words(utterance) {
+    (before, rest) = unicode.split_prefix_where(token, c => is_punctuation(c))
+    (spelling, after) = unicode.split_suffix_where(rest, c => is_punctuation(c))
+    if not spelling.is_empty() {
+      line.words.push(Word(before, spelling, after))
+    } else if line.words.pop() is some(last) {
+      line.words.push(Word(last.before, last.spelling, "{last.after} {token}"))
+    } else {
+      line.opening += if line.opening.is_empty() { token } else { " {token}" }
+    }
+  }
+
+  line
+}
+
+// Tabs become spaces. Other control characters would garble the aligned text, so this returns none.
+pub fn printable(typed: Str) -> Text? {
+  text = unicode.trim(typed).replace("\t", " ")
+  if text.char_list().any(c => c.is_unsafe_to_print()) { none } else { text }
+}
+
+pub fn parse_lines(source: Str) -> List<Line> {
+  var lines = List<Line>()
+  for index, typed in source.trim_prefix("\u{feff}").lines() {
+    text = printable(typed) else fail refusal("line {index + 1} has a control character in it")
+    if text.strip_prefix(">") is some(translation) {
+      edit line = lines.last() else fail refusal("line {index + 1} has no utterance to translate")
+      line.translation = unicode.trim("{line.translation} {unicode.trim(translation)}")
+    } else if not text.is_empty() {
+      lines.push(parse_line(text))
+    }
+  }
+
+  if lines.is_empty() { fail refusal("the transcript is empty") }
+  lines
+}

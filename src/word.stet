@@ -1,0 +1,49 @@
+// A word of a text, and what the linguist has decided about it.
+import json { Json }
+import ./analysis { Entry, Part, cut, spell }
+
+// There's no case for a suggestion. Suggestions are worked out afresh from what's confirmed, so
+// they can't go out of date, or be mistaken for evidence.
+pub type Decision =
+  | open
+  | rejected  // The suggestion was wrong, and the speakers have to be asked.
+  | confirmed(List<Part>)
+
+// `before` and `after` are the punctuation around the word.
+pub type Word {
+  pub readonly before: Text = "",
+  pub readonly spelling: Text,
+  pub readonly after: Text = "",
+  pub readonly decision: Decision = :open,
+}
+  claim if @decision is :confirmed(parts) { spell(parts, @spelling) }
+
+pub Word is Json
+
+pub fn Word.new(before: Str, spelling: Str, after: Str) -> Word { Word { before, spelling, after } }
+
+pub fn Word.written(self) -> Text { "{@before}{@spelling}{@after}" }
+
+pub fn Word.is_confirmed(self) -> Bool { @decision is :confirmed(_) }
+
+// Returns false, and changes nothing, if the entries don't make up the word.
+pub fn Word.confirm(edit self, entries: [Entry]) -> Bool {
+  claim @spelling == old @spelling
+  claim if result { @is_confirmed() } else { self == old self }
+
+  @decision = :confirmed(cut(@spelling, entries) else return false)
+  true
+}
+
+test "a word is only confirmed with parts that make it up" {
+  var word = Word("“", "Wok", ",")
+  expect not word.confirm([Entry { form: "wo", gloss: "work" }]) and not word.is_confirmed()
+  expect word.confirm([Entry { form: "wok", gloss: "work" }])
+  expect word.decision == :confirmed([Part { spelling: "Wok", gloss: "work" }])
+}
+
+test "a saved word whose parts don't join up isn't read" {
+  saved = `{"spelling":"wok","decision":{"confirmed":[{"spelling":"wok","gloss":"work"}]}}`
+  expect json.decode<Word>(saved).is_confirmed()
+  expect json.decode<Word>(saved.replace_first("wok", "wokim")) fails _
+}
