@@ -16,6 +16,12 @@ fn is_name(text: Str) -> Bool {
     and text.char_list().all(c => unicode.is_letter(c) or c.is_digit() or c is '.' | '-' | '_')
 }
 
+pub fn Transcript.title(self) -> Text {
+  if @is_private { "{@name} (private)" } else { @name }
+}
+
+pub fn Transcript.word_count(self) -> Int { @lines.sum(line => line.words.size) }
+
 // Apostrophes and single quotes aren't here, since many orthographies use them as letters.
 fn is_punctuation(c: Char) -> Bool {
   c is '.' | ',' | ';' | ':' | '!' | '?' | '…' | '-' | '–' | '—' | '/' | '*'
