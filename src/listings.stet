@@ -1,6 +1,8 @@
 // Lists that are drawn from the whole notebook.
 import unicode
+import ./aligned { Layout }
 import ./notebook { Notebook }
+import ./place { Place }
 
 pub fn texts(notebook: Notebook) -> Text {
   var rows: List<List<Text>> = [["text", "lines", "words"]]
@@ -9,4 +11,12 @@ pub fn texts(notebook: Notebook) -> Text {
   }
 
   unicode.format_table(rows, [:left, :right, :right])
+}
+
+pub fn show(notebook: Notebook, place: Place, layout: Layout) -> Text {
+  (at, lines) = notebook.find_lines(place)
+  text = notebook.texts[at]
+  lines
+    .map(line => "{text.line_title(line)}\n{aligned.line_block(text.lines[line], layout)}")
+    .join("\n")
 }

@@ -2,10 +2,14 @@
 import cli
 import io
 import system
+import ./aligned { Layout }
+import ./analysis { Entry, parse_entry }
+import ./commands
 import ./listings
-import ./refusal { Refusal }
-import ./store
-import ./transcript { Name, Transcript }
+import ./place { Place, parse_place }
+import ./refusal { Refusal, refusal }
+import ./store { Store }
+import ./transcript { Line, Name, Transcript, parse_lines }
 
 // Suggests word-by-word glosses for transcripts, from the analyses that you've confirmed.
 data Options {
@@ -15,43 +19,61 @@ data Options {
 
 type Command =
   | add(name: Name, file: cli.FileOrDash, Add)  // add a transcript as a new text
-  | texts                                       // list the texts
-  | private(text: Text)                         // mark a text as private
-  | public(text: Text)                          // take that mark off
+  | texts  // list the texts
+  | show(place: Text, Show)  // print a text or a line, with its glosses aligned
+  | confirm(word: Text, parts: Operands, Confirm)  // give a word's analysis, as in wok=work im=TR
+  | withdraw(places: Operands)  // take back your decisions about words or lines
+  | private(text: Text)  // mark a text as private
+  | public(text: Text)  // take that mark off
+
+type Operands = List<Text> where it.size > 0
 
 data Add {
   private: Bool,  // never quote this text elsewhere
+}
+
+data Show {
+  width: Size = 80,  // wrap at this many columns
+  plain: Bool,       // leave out the words' numbers
+}
+
+data Confirm {
+  replace: Bool,  // change an analysis that's already confirmed
 }
 
 Options is cli.Cli { notebook as "--notebook FILE", command as "COMMAND" }
 
 // Returns what to print.
 fn run(options: Options) -> Text {
-  path: Path = options.notebook?.path() else "glosses.json"
+  store = Store { path: options.notebook?.path() else "glosses.json" }
   match options.command {
     :add(name, file, add) => {
-      source = io.reader_or_stdin(file.path()).read_all()
-      lines = transcript.parse_lines(
-        source.utf8() else fail refusal.refusal("the transcript isn't UTF-8")
-      )
-      text = Transcript { name, is_private: add.private, lines }
-      store.update(path, may_create: true, (edit notebook) => {
-        notebook.add(text)
-        "Added {text.title()}: {lines.size.with_noun("line", "lines")}, {text.word_count().with_noun("word", "words")}.\n"
-      })
+      text = Transcript { name, is_private: add.private, lines: read_transcript(file.path()) }
+      store.update(may_create: true, (edit notebook) => commands.add(edit notebook, text))
     }
-    :texts => listings.texts(store.load(path))
-    :private(name) => set_private(path, name, true)
-    :public(name) => set_private(path, name, false)
+    :texts => listings.texts(store.load())
+    :show(place, show) => {
+      layout = Layout { width: show.width, has_numbers: not show.plain }
+      listings.show(store.load(), parse_place(place), layout)
+    }
+    :confirm(word, parts, confirm) => store.update((edit notebook) => {
+      commands.confirm(edit notebook, parse_place(word), parse_entries(parts), confirm.replace)
+    })
+    :withdraw(places) =>
+      store.update((edit notebook) => commands.withdraw(edit notebook, parse_places(places)))
+    :private(name) => store.update((edit notebook) => commands.mark(edit notebook, name, true))
+    :public(name) => store.update((edit notebook) => commands.mark(edit notebook, name, false))
   }
 }
 
-fn set_private(path: Path, name: Str, is_private: Bool) -> Text {
-  store.update(path, may_create: false, (edit notebook) => {
-    notebook.set_private(name, is_private)
-    "{name} is {if is_private { "private" } else { "public" }}.\n"
-  })
+fn read_transcript(path: Path?) -> List<Line> {
+  source = io.reader_or_stdin(path).read_all()
+  parse_lines(source.utf8() else fail refusal("the transcript isn't UTF-8"))
 }
+
+fn parse_places(typed: [Text]) -> List<Place> { typed.map(place => parse_place(place)) }
+
+fn parse_entries(typed: [Text]) -> List<Entry> { typed.map(entry => parse_entry(entry)) }
 
 fn main() -> u8 {
   options = cli.read<Options>("gloss") catch e { return cli.report(e) }

@@ -72,9 +72,50 @@ test "a damaged notebook is never saved over" (position: u16) with scenarios {
   })
 }
 
+test "a confirmed analysis is printed under its word" with scenarios {
+  with_texts(() => {
+    _ = gloss("confirm garden:1.1 em=3SG")
+    expect gloss("confirm garden:1.2 wok=work im=TR") == "Confirmed garden:1.2: wok=work im=TR"
+    expect gloss("show garden:1") == """
+      garden:1
+        1    2        3
+        Em   wokim    gaden.
+        Em   wok-im   gaden
+        3SG  work-TR  ***
+        ‘She makes a garden.’
+      """
+    expect gloss("show rite --plain").starts_with("rite:1 (private)\n  Tambaran  wokim  ")
+  })
+}
+
+test "a confirmed analysis only changes if that's asked for" with scenarios {
+  with_texts(() => {
+    _ = gloss("confirm garden:1.2 wokim=make")
+    expect refused("confirm garden:1.2 wokim=build")
+      == "wokim is already confirmed there. To change it, add --replace"
+    _ = gloss("confirm garden:1.2 wokim=build --replace")
+    expect gloss("show garden:1").contains("build")
+    expect refused("withdraw garden") == "name the lines or words to withdraw, as in garden:1"
+    expect gloss("withdraw garden:1").starts_with("Withdrew 1 decision.")
+    expect not gloss("show garden:1").contains("build")
+  })
+}
+
+test "parts that misspell a word, and places that don't exist, are refused" with scenarios {
+  with_texts(() => {
+    expect refused("confirm garden:1.2 wok=work em=TR")
+      == "the parts wok=work em=TR don't join up to spell wokim"
+    expect refused("confirm garden:1 em=3SG") == "name one word, as in garden:1.1"
+    expect refused("confirm garden:1.4 em=3SG") == "garden:1 has only 3 words"
+    expect refused("show garden:3") == "garden has only 2 lines"
+    expect refused("show river") == "there's no text called river"
+  })
+}
+
 table Change | arguments: Str {
   add        | "add new garden.txt"
   private    | "private garden"
+  confirm    | "confirm garden:1.2 wokim=make --replace"
 }
 
 test "two commands at once act as if one ran after the other" (first: Change, second: Change)
@@ -83,5 +124,7 @@ test "two commands at once act as if one ran after the other" (first: Change, se
 }
 
 test "whatever fails, the notebook is the old one or the new one" with scenarios {
-  with_texts(() => check_all_or_nothing(each(Change.all).arguments, reads: ["texts"]))
+  with_texts(() => check_all_or_nothing(each(Change.all).arguments, reads: [
+    "texts", "show garden",
+  ]))
 }

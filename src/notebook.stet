@@ -1,7 +1,10 @@
 // All that's saved: the texts, with the linguist's decision about each word.
 import json { Json }
+import ./analysis { Entry, notation }
+import ./place { Address, Place }
 import ./refusal { refusal }
 import ./transcript { Transcript }
+import ./word { Word }
 
 pub type Notebook { pub readonly texts: List<Transcript> }
 
@@ -26,4 +29,58 @@ pub fn Notebook.add(edit self, take text: Transcript) {
 pub fn Notebook.set_private(edit self, name: Str, is_private: Bool) {
   at = @find_text(name)
   @texts[at].is_private = is_private
+}
+
+// Returns the indexes of a place's text and of its lines there. Fails if there's no such place.
+pub fn Notebook.find_lines(self, place: Place) -> (Size, List<Size>) {
+  at = @find_text(place.text)
+  lines = @texts[at].lines
+  number = place.line else return (at, List.filled_by(lines.size, index => index))
+  line = lines.get(number - 1)
+    else fail refusal("{place.text} has only {lines.size.with_noun("line", "lines")}")
+
+  if place.word is some(word) and word > line.words.size {
+    fail refusal("{place.text}:{number} has only {line.words.size.with_noun("word", "words")}")
+  }
+
+  (at, [number - 1])
+}
+
+pub fn Notebook.find_words(self, place: Place) -> List<Address> {
+  (text, lines) = @find_lines(place)
+  var found = List<Address>()
+  for line in lines {
+    for word in 0..@texts[text].lines[line].words.size {
+      if place.word is none or place.word == word + 1 { found.push(Address { text, line, word }) }
+    }
+  }
+
+  found
+}
+
+pub fn Notebook.find_word(self, place: Place) -> Address {
+  if place.word is none {
+    fail refusal("name one word, as in {place.text}:{place.line else 1}.1")
+  }
+
+  @find_words(place)[0]
+}
+
+pub fn Notebook.word(self, at: Address) -> read Word {
+  @texts[at.text].lines[at.line].words[at.word]
+}
+
+pub fn Notebook.confirm(edit self, at: Address, entries: [Entry], may_replace: Bool) {
+  edit word = @texts[at.text].lines[at.line].words[at.word]
+  if word.is_confirmed() and not may_replace {
+    fail refusal("{word.spelling} is already confirmed there. To change it, add --replace")
+  }
+
+  if not word.confirm(entries) {
+    fail refusal("the parts {notation(entries)} don't join up to spell {word.spelling}")
+  }
+}
+
+pub fn Notebook.withdraw(edit self, at: Address) {
+  @texts[at.text].lines[at.line].words[at.word].withdraw()
 }

@@ -4,20 +4,22 @@ import json
 import ./notebook { Notebook }
 import ./refusal { Refusal, refusal }
 
-pub fn load(path: Path) -> Notebook {
-  saved = io.read(path) catch io.Error { reason: :missing, .. } { fail missing_notebook() }
+pub data Store { path: Path }
+
+pub fn Store.load(self) -> Notebook {
+  saved = io.read(@path) catch io.Error { reason: :missing, .. } { fail missing_notebook() }
   decode(saved)
 }
 
 // Every change goes through here. It's saved whole or not at all, while other runs wait their turn.
 // Returns what `apply` has to report.
-pub fn update<E>(
-  path: Path,
-  may_create: Bool,
+pub fn Store.update<E>(
+  self,
+  may_create: Bool = false,
   apply: pure fn(edit Notebook) -> Text fails E,
 ) -> Text {
   var report = ""
-  io.update(path, contents => {
+  io.update(@path, contents => {
     if contents is none and not may_create { fail missing_notebook() }
     var notebook = if contents is some(saved) { decode(saved) } else { Notebook() }
     report = apply(edit notebook)

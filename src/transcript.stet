@@ -20,6 +20,10 @@ pub fn Transcript.title(self) -> Text {
   if @is_private { "{@name} (private)" } else { @name }
 }
 
+pub fn Transcript.line_title(self, line: Size) -> Text {
+  "{@name}:{line + 1}{if @is_private { " (private)" } else { "" }}"
+}
+
 pub fn Transcript.word_count(self) -> Int { @lines.sum(line => line.words.size) }
 
 // Apostrophes and single quotes aren't here, since many orthographies use them as letters.

@@ -35,6 +35,8 @@ pub fn Word.confirm(edit self, entries: [Entry]) -> Bool {
   true
 }
 
+pub fn Word.withdraw(edit self) { @decision = :open }
+
 test "a word is only confirmed with parts that make it up" {
   var word = Word("“", "Wok", ",")
   expect not word.confirm([Entry { form: "wo", gloss: "work" }]) and not word.is_confirmed()

@@ -1,0 +1,74 @@
+// Prints a line with each word's parts and glosses lined up beneath it.
+import unicode
+import ./analysis { Part }
+import ./transcript { Line }
+import ./word { Word }
+
+pub data Layout { width: Size, has_numbers: Bool }
+
+const indent = "  "
+const gap = "  "
+const unknown_mark = "***"
+
+// From the top: the word's number, the word, its parts and their glosses.
+type Column = [Text; 4]
+
+pub fn line_block(line: Line, layout: Layout) -> Text {
+  var columns = List<Column>()
+  if not line.opening.is_empty() { columns.push(["", line.opening, "", ""]) }
+  for index, word in line.words {
+    (parts, glosses) = analysis_cells(word)
+    number = if layout.has_numbers { "{index + 1}" } else { "" }
+    columns.push([number, word.written(), parts, glosses])
+  }
+
+  var block = wrapped(columns, layout.width).map(row => stacked(row)).join("\n")
+  if not line.translation.is_empty() { block.add("{indent}‘{line.translation}’\n") }
+  block
+}
+
+fn analysis_cells(word: Word) -> (Text, Text) {
+  match word.decision {
+    :confirmed(parts) => part_cells(word, parts)
+    :open | :rejected => (word.spelling, unknown_mark)
+  }
+}
+
+fn part_cells(word: Word, parts: [Part]) -> (Text, Text) {
+  // A transcribed hyphen mustn't be taken for a boundary between parts.
+  boundary = if word.spelling.has('-') { "+" } else { "-" }
+  (parts.map(part => part.spelling).join(boundary), parts.map(part => part.gloss).join(boundary))
+}
+
+fn width_of(column: Column) -> Int {
+  var width = 0
+  for cell in column { width = max(width, unicode.display_width(cell)) }
+  width
+}
+
+// Breaks only between words, so one that's too wide gets a row to itself.
+fn wrapped(columns: [Column], width: Size) -> List<[Column]> {
+  var rows = List<[Column]>(), start = 0, used = indent.size
+  for at, column in columns {
+    if at > start and used + width_of(column) > width {
+      rows.push(columns[start..at])
+      start = at
+      used = indent.size
+    }
+
+    used += width_of(column) + gap.size
+  }
+
+  rows.push(columns[start..])
+  rows
+}
+
+fn stacked(columns: [Column]) -> Text {
+  var text = ""
+  for tier in 0..4 {
+    cells = columns.map(column => unicode.pad_end(column[tier], width_of(column))).join(gap)
+    if not cells.is_blank() { text.add("{indent}{cells.trim_end()}\n") }
+  }
+
+  text
+}
