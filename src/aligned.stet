@@ -1,6 +1,7 @@
 // Prints a line with each word's parts and glosses lined up beneath it.
 import unicode
 import ./analysis { Part }
+import ./suggestions { Reading, Suggestions }
 import ./transcript { Line }
 import ./word { Word }
 
@@ -13,11 +14,11 @@ const unknown_mark = "***"
 // From the top: the word's number, the word, its parts and their glosses.
 type Column = [Text; 4]
 
-pub fn line_block(line: Line, layout: Layout) -> Text {
+pub fn line_block(line: Line, suggestions: Suggestions, layout: Layout) -> Text {
   var columns = List<Column>()
   if not line.opening.is_empty() { columns.push(["", line.opening, "", ""]) }
   for index, word in line.words {
-    (parts, glosses) = analysis_cells(word)
+    (parts, glosses) = analysis_cells(word, suggestions.reading(word))
     number = if layout.has_numbers { "{index + 1}" } else { "" }
     columns.push([number, word.written(), parts, glosses])
   }
@@ -27,17 +28,19 @@ pub fn line_block(line: Line, layout: Layout) -> Text {
   block
 }
 
-fn analysis_cells(word: Word) -> (Text, Text) {
-  match word.decision {
-    :confirmed(parts) => part_cells(word, parts)
-    :open | :rejected => (word.spelling, unknown_mark)
+fn analysis_cells(word: Word, reading: Reading) -> (Text, Text) {
+  match reading {
+    :confirmed(parts) => part_cells(word, parts, "")
+    :suggested(parts, has_rivals) => part_cells(word, parts, if has_rivals { "??" } else { "?" })
+    :unknown => (word.spelling, unknown_mark)
   }
 }
 
-fn part_cells(word: Word, parts: [Part]) -> (Text, Text) {
+fn part_cells(word: Word, parts: [Part], mark: Str) -> (Text, Text) {
   // A transcribed hyphen mustn't be taken for a boundary between parts.
   boundary = if word.spelling.has('-') { "+" } else { "-" }
-  (parts.map(part => part.spelling).join(boundary), parts.map(part => part.gloss).join(boundary))
+  glosses = parts.map(part => part.gloss).join(boundary)
+  (parts.map(part => part.spelling).join(boundary), "{mark}{glosses}")
 }
 
 fn width_of(column: Column) -> Int {

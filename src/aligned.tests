@@ -9,17 +9,18 @@ fn analyzed(utterance: Str, entries: Str) -> Line {
 
 test "columns line up by what's seen, and not by bytes" {
   line = analyzed("— Kɨ\u{301}ŋa go!", "kɨ\u{301}=see ŋa=PST")
-  expect line_block(line, Layout { width: 80, has_numbers: true })
+  expect line_block(line, Suggestions.of([]), Layout { width: 80, has_numbers: true })
     == "     1        2\n  —  Kɨ\u{301}ŋa     go!\n     Kɨ\u{301}-ŋa    go\n     see-PST  ***\n"
 }
 
 test "a long line wraps between words, and a transcribed hyphen is kept apart from boundaries" {
   line = analyzed("wara-wara i kam tru", "wara=water wara=water")
-  expect line_block(line, Layout { width: 10, has_numbers: false }).lines() == [
+  expect line_block(line, Suggestions.of([]), Layout { width: 10, has_numbers: false }).lines() == [
     "  wara-wara", "  wara-+wara", "  water+water", "",
     "  i    kam", "  i    kam", "  ***  ***", "",
     "  tru", "  tru", "  ***",
   ]
 }
 
-expect line_block(parse_line("..."), Layout { width: 80, has_numbers: false }) == "  ...\n"
+expect line_block(parse_line("..."), Suggestions.of([]), Layout { width: 80, has_numbers: false })
+  == "  ...\n"

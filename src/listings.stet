@@ -3,6 +3,7 @@ import unicode
 import ./aligned { Layout }
 import ./notebook { Notebook }
 import ./place { Place }
+import ./suggestions { Suggestions }
 
 pub fn texts(notebook: Notebook) -> Text {
   var rows: List<List<Text>> = [["text", "lines", "words"]]
@@ -16,7 +17,10 @@ pub fn texts(notebook: Notebook) -> Text {
 pub fn show(notebook: Notebook, place: Place, layout: Layout) -> Text {
   (at, lines) = notebook.find_lines(place)
   text = notebook.texts[at]
+  suggestions = Suggestions.of(notebook.texts)
   lines
-    .map(line => "{text.line_title(line)}\n{aligned.line_block(text.lines[line], layout)}")
+    .map(
+      line => "{text.line_title(line)}\n{aligned.line_block(text.lines[line], suggestions, layout)}"
+    )
     .join("\n")
 }

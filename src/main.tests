@@ -112,6 +112,32 @@ test "parts that misspell a word, and places that don't exist, are refused" with
   })
 }
 
+test "a word is suggested as it was most often confirmed, with ?? if it has had rivals"
+    with scenarios {
+  with_texts(() => {
+    _ = gloss("add new -", "EM em em em")
+    _ = gloss("confirm garden:1.1 em=3SG")
+    expect gloss("show new --plain").lines()[2..]
+      == ["  EM    em    em    em", "  ?3SG  ?3SG  ?3SG  ?3SG"]
+
+    // The many suggestions of 3SG weigh nothing.
+    _ = gloss("confirm new:1.2 em=that")
+    expect gloss("show new").ends_with("  ??3SG  that  ??3SG  ??3SG")
+    _ = gloss("confirm new:1.3 em=that")
+    expect gloss("show new").ends_with("  ??that  that  that  ??that")
+    expect gloss("show garden:1").contains("\n  3SG  ")
+  })
+}
+
+test "a suggestion goes when the analysis behind it is withdrawn" with scenarios {
+  with_texts(() => {
+    _ = gloss("confirm garden:1.1 em=3SG")
+    expect gloss("show garden:2").contains("?3SG")
+    _ = gloss("withdraw garden:1.1")
+    expect not gloss("show garden").contains("3SG")
+  })
+}
+
 table Change | arguments: Str {
   add        | "add new garden.txt"
   private    | "private garden"
