@@ -138,6 +138,19 @@ test "a suggestion goes when the analysis behind it is withdrawn" with scenarios
   })
 }
 
+test "a new word is suggested from parts that were confirmed in others" with scenarios {
+  with_texts(() => {
+    _ = gloss("confirm garden:1.2 wok=work im=TR")
+    _ = gloss("confirm garden:2.2 kuk=cook")
+    expect gloss("show garden:2 --plain") == """
+      garden:2
+        Mi   kuk,  na   em   kukim     kaukau.
+        Mi   kuk   na   em   kuk-im    kaukau
+        ***  cook  ***  ***  ?cook-TR  ***
+      """
+  })
+}
+
 table Change | arguments: Str {
   add        | "add new garden.txt"
   private    | "private garden"
