@@ -1,7 +1,7 @@
 // The commands that change the notebook. Each returns what to tell the linguist.
-import ./analysis { Entry, notation }
+import ./analysis { Entry, entries_of, notation }
 import ./notebook { Notebook }
-import ./place { Place }
+import ./place { Address, Place }
 import ./refusal { refusal }
 import ./transcript { Transcript }
 
@@ -19,7 +19,24 @@ pub fn mark(edit notebook: Notebook, name: Str, is_private: Bool) -> Text {
 pub fn confirm(edit notebook: Notebook, place: Place, entries: [Entry], may_replace: Bool) -> Text {
   at = notebook.find_word(place)
   notebook.confirm(at, entries, may_replace)
-  "Confirmed {place.text}:{at.numbers()}: {notation(entries)}\n"
+  confirmation(notebook, at)
+}
+
+pub fn accept(edit notebook: Notebook, places: [Place]) -> Text {
+  accepted = notebook.accept(places.flat_map(place => notebook.find_words(place)))
+  if accepted.is_empty() { fail refusal("there's no suggestion there to accept") }
+  accepted.map(at => confirmation(notebook, at)).join("")
+}
+
+fn confirmation(notebook: Notebook, at: Address) -> Text {
+  :confirmed(parts) = notebook.word(at).decision else panic("the word was just confirmed")
+  "Confirmed {notebook.texts[at.text].name}:{at.numbers()}: {notation(entries_of(parts))}\n"
+}
+
+pub fn reject(edit notebook: Notebook, place: Place) -> Text {
+  at = notebook.find_word(place)
+  notebook.reject(at)
+  "{place.text}:{at.numbers()} stays unknown until you confirm it or withdraw this.\n"
 }
 
 pub fn withdraw(edit notebook: Notebook, places: [Place]) -> Text {

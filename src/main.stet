@@ -22,6 +22,8 @@ type Command =
   | texts  // list the texts
   | show(place: Text, Show)  // print a text or a line, with its glosses aligned
   | confirm(word: Text, parts: Operands, Confirm)  // give a word's analysis, as in wok=work im=TR
+  | accept(places: Operands)  // confirm what's suggested for words, lines or texts
+  | reject(word: Text)  // turn down a word's suggestion, and list it as unknown
   | withdraw(places: Operands)  // take back your decisions about words or lines
   | private(text: Text)  // mark a text as private
   | public(text: Text)  // take that mark off
@@ -59,6 +61,10 @@ fn run(options: Options) -> Text {
     :confirm(word, parts, confirm) => store.update((edit notebook) => {
       commands.confirm(edit notebook, parse_place(word), parse_entries(parts), confirm.replace)
     })
+    :accept(places) =>
+      store.update((edit notebook) => commands.accept(edit notebook, parse_places(places)))
+    :reject(word) =>
+      store.update((edit notebook) => commands.reject(edit notebook, parse_place(word)))
     :withdraw(places) =>
       store.update((edit notebook) => commands.withdraw(edit notebook, parse_places(places)))
     :private(name) => store.update((edit notebook) => commands.mark(edit notebook, name, true))

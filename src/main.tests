@@ -151,6 +151,30 @@ test "a new word is suggested from parts that were confirmed in others" with sce
   })
 }
 
+test "accepting a text confirms its suggestions, and leaves what was confirmed" with scenarios {
+  with_texts(() => {
+    _ = gloss("add new -", "Em em em tasol")
+    _ = gloss("confirm garden:1.1 em=3SG")
+    _ = gloss("confirm garden:2.4 em=3SG")
+    _ = gloss("confirm new:1.2 em=that")
+    expect gloss("accept new new:1.1") == "Confirmed new:1.1: em=3SG\nConfirmed new:1.3: em=3SG"
+    expect gloss("show new").ends_with("  3SG  that  3SG  ***")
+    expect refused("accept new") == "there's no suggestion there to accept"
+  })
+}
+
+test "a rejected word has no suggestion until that's withdrawn" with scenarios {
+  with_texts(() => {
+    _ = gloss("confirm garden:1.1 em=3SG")
+    expect refused("reject garden:1.1") == "Em is confirmed there. Withdraw that first"
+    _ = gloss("reject garden:2.4")
+    expect not gloss("show garden:2").contains("3SG")
+    expect refused("accept garden") == "there's no suggestion there to accept"
+    _ = gloss("withdraw garden:2.4")
+    expect gloss("show garden:2").contains("?3SG")
+  })
+}
+
 table Change | arguments: Str {
   add        | "add new garden.txt"
   private    | "private garden"

@@ -1,8 +1,9 @@
 // All that's saved: the texts, with the linguist's decision about each word.
 import json { Json }
-import ./analysis { Entry, notation }
+import ./analysis { Entry, entries_of, notation }
 import ./place { Address, Place }
 import ./refusal { refusal }
+import ./suggestions { Suggestions }
 import ./transcript { Transcript }
 import ./word { Word }
 
@@ -79,6 +80,52 @@ pub fn Notebook.confirm(edit self, at: Address, entries: [Entry], may_replace: B
   if not word.confirm(entries) {
     fail refusal("the parts {notation(entries)} don't join up to spell {word.spelling}")
   }
+}
+
+// Confirms the words that have a suggestion, and returns their addresses. The suggestions are all
+// made first, so none can be swayed by another that's accepted with it.
+pub fn Notebook.accept(edit self, addresses: [Address]) -> List<Address> {
+  claim keeps_confirmed(old @texts, @texts)
+
+  spec was = @texts
+  suggestions = Suggestions.of(@texts)
+  var accepted = List<Address>()
+  for at in addresses {
+    invariant keeps_confirmed(was, @texts)
+
+    edit word = @texts[at.text].lines[at.line].words[at.word]
+    if suggestions.reading(word) is :suggested(parts, _) {
+      word.accept(parts)
+      accepted.push(at)
+    }
+  }
+
+  accepted
+}
+
+// Every word that was confirmed is still in its place, and just as it was.
+spec fn keeps_confirmed(was: [Transcript], now: [Transcript]) -> Bool {
+  now.size == was.size and every t in 0..was.size {
+    now[t].lines.size == was[t].lines.size and every l in 0..was[t].lines.size {
+      now[t].lines[l].words.size == was[t].lines[l].words.size
+        and every w in 0..was[t].lines[l].words.size {
+          if was[t].lines[l].words[w].decision is :confirmed(_) {
+            now[t].lines[l].words[w] == was[t].lines[l].words[w]
+          }
+        }
+    }
+  }
+}
+
+pub fn Notebook.reject(edit self, at: Address) {
+  claim keeps_confirmed(old @texts, @texts)
+
+  edit word = @texts[at.text].lines[at.line].words[at.word]
+  if word.is_confirmed() {
+    fail refusal("{word.spelling} is confirmed there. Withdraw that first")
+  }
+
+  word.reject()
 }
 
 pub fn Notebook.withdraw(edit self, at: Address) {

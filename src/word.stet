@@ -1,6 +1,6 @@
 // A word of a text, and what the linguist has decided about it.
 import json { Json }
-import ./analysis { Entry, Part, cut, spell }
+import ./analysis { Entry, Part, cut, joined, spell }
 
 // There's no case for a suggestion. Suggestions are worked out afresh from what's confirmed, so
 // they can't go out of date, or be mistaken for evidence.
@@ -34,6 +34,14 @@ pub fn Word.confirm(edit self, entries: [Entry]) -> Bool {
   @decision = :confirmed(cut(@spelling, entries) else return false)
   true
 }
+
+pub fn Word.accept(edit self, take parts: List<Part>) {
+  proved require joined(parts) == @spelling.bytes
+
+  @decision = :confirmed(parts)
+}
+
+pub fn Word.reject(edit self) { @decision = :rejected }
 
 pub fn Word.withdraw(edit self) { @decision = :open }
 
