@@ -1,17 +1,31 @@
 // Lists that are drawn from the whole notebook.
 import unicode
 import ./aligned { Layout }
+import ./excerpts { Excerpts }
 import ./notebook { Notebook }
-import ./place { Place }
+import ./place { Address, Place }
+import ./spelling { form_of }
 import ./suggestions { Suggestions }
 
 pub fn texts(notebook: Notebook) -> Text {
-  var rows: List<List<Text>> = [["text", "lines", "words"]]
+  suggestions = Suggestions.of(notebook.texts)
+  var rows: List<List<Text>> = [["text", "lines", "confirmed", "suggested", "unknown"]]
   for text in notebook.texts {
-    rows.push([text.title(), "{text.lines.size}", "{text.word_count()}"])
+    var confirmed = 0, suggested = 0, unknown = 0
+    for line in text.lines {
+      for word in line.words {
+        match suggestions.reading(word) {
+          :confirmed(_) => confirmed += 1
+          :suggested(_, _) => suggested += 1
+          :unknown => unknown += 1
+        }
+      }
+    }
+
+    rows.push([text.title(), "{text.lines.size}", "{confirmed}", "{suggested}", "{unknown}"])
   }
 
-  unicode.format_table(rows, [:left, :right, :right])
+  unicode.format_table(rows, [:left, :right, :right, :right, :right])
 }
 
 pub fn show(notebook: Notebook, place: Place, layout: Layout) -> Text {
@@ -23,4 +37,25 @@ pub fn show(notebook: Notebook, place: Place, layout: Layout) -> Text {
       line => "{text.line_title(line)}\n{aligned.line_block(text.lines[line], suggestions, layout)}"
     )
     .join("\n")
+}
+
+type Tally { first: Address, count: Int = 0 }
+
+// The forms that have neither an analysis nor a suggestion, commonest first.
+pub fn unknown(excerpts: Excerpts, suggestions: Suggestions, top: Size?) -> Text {
+  var tallies = Map<Text, Tally>()
+  excerpts.each_word((at, word) => {
+    if suggestions.reading(word) is :unknown {
+      tallies.get_or_insert(form_of(word.spelling), Tally { first: at }).count += 1
+    }
+  })
+
+  if tallies.is_empty() { return "No form is unknown.\n{excerpts.footnote()}" }
+  forms = tallies.keys().sorted_by(form => (-tallies[form].count, form[..]))
+  var rows: List<List<Text>> = [["count", "form", "first at", "example"]]
+  for form in forms.first_items(top else forms.size) {
+    rows.push(["{tallies[form].count}", form] + excerpts.example(tallies[form].first))
+  }
+
+  unicode.format_table(rows, [:right]) + excerpts.footnote()
 }

@@ -5,10 +5,12 @@ import system
 import ./aligned { Layout }
 import ./analysis { Entry, parse_entry }
 import ./commands
+import ./excerpts { Excerpts }
 import ./listings
 import ./place { Place, parse_place }
 import ./refusal { Refusal, refusal }
 import ./store { Store }
+import ./suggestions { Suggestions }
 import ./transcript { Line, Name, Transcript, parse_lines }
 
 // Suggests word-by-word glosses for transcripts, from the analyses that you've confirmed.
@@ -19,12 +21,13 @@ data Options {
 
 type Command =
   | add(name: Name, file: cli.FileOrDash, Add)  // add a transcript as a new text
-  | texts  // list the texts
+  | texts  // list the texts, and how much of each is glossed
   | show(place: Text, Show)  // print a text or a line, with its glosses aligned
   | confirm(word: Text, parts: Operands, Confirm)  // give a word's analysis, as in wok=work im=TR
   | accept(places: Operands)  // confirm what's suggested for words, lines or texts
   | reject(word: Text)  // turn down a word's suggestion, and list it as unknown
   | withdraw(places: Operands)  // take back your decisions about words or lines
+  | unknown(Unknown)  // list the unknown forms, commonest first
   | private(text: Text)  // mark a text as private
   | public(text: Text)  // take that mark off
 
@@ -41,6 +44,11 @@ data Show {
 
 data Confirm {
   replace: Bool,  // change an analysis that's already confirmed
+}
+
+data Unknown {
+  text: Text?,  // look only in this text, even if it's private
+  top: Size?,   // list only this many
 }
 
 Options is cli.Cli { notebook as "--notebook FILE", command as "COMMAND" }
@@ -67,6 +75,11 @@ fn run(options: Options) -> Text {
       store.update((edit notebook) => commands.reject(edit notebook, parse_place(word)))
     :withdraw(places) =>
       store.update((edit notebook) => commands.withdraw(edit notebook, parse_places(places)))
+    :unknown(unknown) => {
+      notebook = store.load()
+      excerpts = Excerpts.select(notebook, unknown.text)
+      listings.unknown(excerpts, Suggestions.of(notebook.texts), unknown.top)
+    }
     :private(name) => store.update((edit notebook) => commands.mark(edit notebook, name, true))
     :public(name) => store.update((edit notebook) => commands.mark(edit notebook, name, false))
   }

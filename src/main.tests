@@ -36,12 +36,13 @@ fn with_texts(scene: fn()) {
 
 test "texts are kept, and can be marked private or public" with scenarios {
   with_texts(() => {
+    _ = gloss("confirm garden:1.1 em=3SG")
     expect gloss("private garden") == "garden is private."
     expect gloss("public rite") == "rite is public."
     expect gloss("texts") == """
-      text              lines  words
-      garden (private)      2      9
-      rite                  1      3
+      text              lines  confirmed  suggested  unknown
+      garden (private)      2          1          1        7
+      rite                  1          0          0        3
       """
   })
 }
@@ -172,6 +173,30 @@ test "a rejected word has no suggestion until that's withdrawn" with scenarios {
     expect refused("accept garden") == "there's no suggestion there to accept"
     _ = gloss("withdraw garden:2.4")
     expect gloss("show garden:2").contains("?3SG")
+  })
+}
+
+test "unknown forms are listed by frequency, with no help from a private text" with scenarios {
+  with_texts(() => {
+    _ = gloss("confirm garden:1.2 wok=work im=TR")
+    _ = gloss("confirm garden:2.2 kuk=cook")
+    expect gloss("unknown") == """
+      count  form    first at    example
+          2  em      garden:1.1  Em wokim gaden.
+          1  gaden   garden:1.3  Em wokim gaden.
+          1  kaukau  garden:2.6  … kuk, na em kukim kaukau.
+          1  mi      garden:2.1  Mi kuk, na em kukim …
+          1  na      garden:2.3  Mi kuk, na em kukim kaukau.
+      Left out: 1 private text.
+      """
+    expect gloss("unknown --text rite --top 1") == """
+      count  form   first at  example
+          1  mambu  rite:1.3  Tambaran wokim mambu.
+      """
+    _ = gloss("reject garden:2.5")
+    expect gloss("unknown").contains("1  kukim ")
+    _ = gloss("private garden")
+    expect gloss("unknown") == "No form is unknown.\nLeft out: 2 private texts."
   })
 }
 

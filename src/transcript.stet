@@ -16,6 +16,9 @@ fn is_name(text: Str) -> Bool {
     and text.char_list().all(c => unicode.is_letter(c) or c.is_digit() or c is '.' | '-' | '_')
 }
 
+// `named` has the names of the texts that the command was asked about.
+pub fn Transcript.may_be_quoted(self, named: [Text]) -> Bool { not @is_private or named.has(@name) }
+
 pub fn Transcript.title(self) -> Text {
   if @is_private { "{@name} (private)" } else { @name }
 }
