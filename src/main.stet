@@ -5,6 +5,7 @@ import system
 import ./aligned { Layout }
 import ./analysis { Entry, parse_entry }
 import ./commands
+import ./dictionary
 import ./excerpts { Excerpts }
 import ./listings
 import ./place { Place, parse_place }
@@ -28,6 +29,9 @@ type Command =
   | reject(word: Text)  // turn down a word's suggestion, and list it as unknown
   | withdraw(places: Operands)  // take back your decisions about words or lines
   | unknown(Unknown)  // list the unknown forms, commonest first
+  | why(word: Text)  // explain a word's suggestion, and list its rivals
+  | dictionary(Dictionary)  // list the entries that confirmed words use
+  | examples(entry: Text, Examples)  // print the lines where an entry is confirmed
   | private(text: Text)  // mark a text as private
   | public(text: Text)  // take that mark off
 
@@ -49,6 +53,15 @@ data Confirm {
 data Unknown {
   text: Text?,  // look only in this text, even if it's private
   top: Size?,   // list only this many
+}
+
+data Dictionary {
+  text: Text?,  // look only in this text, even if it's private
+}
+
+data Examples {
+  text: Text?,       // look only in this text, even if it's private
+  width: Size = 80,  // wrap at this many columns
 }
 
 Options is cli.Cli { notebook as "--notebook FILE", command as "COMMAND" }
@@ -79,6 +92,14 @@ fn run(options: Options) -> Text {
       notebook = store.load()
       excerpts = Excerpts.select(notebook, unknown.text)
       listings.unknown(excerpts, Suggestions.of(notebook.texts), unknown.top)
+    }
+    :why(word) => dictionary.why(store.load(), parse_place(word))
+    :dictionary(scope) => dictionary.list(Excerpts.select(store.load(), scope.text))
+    :examples(entry, examples) => {
+      notebook = store.load()
+      excerpts = Excerpts.select(notebook, examples.text)
+      layout = Layout { width: examples.width, has_numbers: false }
+      dictionary.examples(excerpts, Suggestions.of(notebook.texts), parse_entry(entry), layout)
     }
     :private(name) => store.update((edit notebook) => commands.mark(edit notebook, name, true))
     :public(name) => store.update((edit notebook) => commands.mark(edit notebook, name, false))

@@ -200,6 +200,53 @@ test "unknown forms are listed by frequency, with no help from a private text" w
   })
 }
 
+// The suffix -im is confirmed only in the private text, and kuk only in the public one.
+fn with_analyses(scene: fn()) {
+  with_texts(() => {
+    _ = gloss("confirm rite:1.1 tambaran=spirit")
+    _ = gloss("confirm rite:1.2 wok=work im=TR")
+    _ = gloss("confirm garden:2.2 kuk=cook")
+    scene()
+  })
+}
+
+test "the dictionary and its examples leave out private texts and mere suggestions" with scenarios {
+  with_analyses(() => {
+    expect gloss("dictionary") == """
+      entry     uses  first at    example
+      kuk=cook     1  garden:2.2  Mi kuk, na em kukim kaukau.
+      Left out: 1 private text.
+      """
+    expect gloss("dictionary --text rite").lines().map(line => line.cut(' ').0)
+      == ["entry", "im=TR", "tambaran=spirit", "wok=work"]
+    expect gloss("examples im=TR") == "There's no example of im=TR.\nLeft out: 1 private text."
+    expect gloss("examples im=TR --text rite") == """
+      rite:1 (private)
+        Tambaran  wokim    mambu.
+        Tambaran  wok-im   mambu
+        spirit    work-TR  ***
+        ‘The spirit makes the flutes.’
+      """
+    _ = gloss("accept garden:2")
+    expect gloss("examples kuk=cook").count("garden:2\n") == 1
+  })
+}
+
+test "why gives the evidence for a suggestion, but doesn't quote a private text" with scenarios {
+  with_analyses(() => {
+    expect gloss("why garden:2.5") == """
+      kukim is suggested here as kuk=cook im=TR.
+
+      kuk=cook im=TR: put together from parts of other words
+        kuk=cook  garden:2.2  Mi kuk, na em kukim kaukau.
+        im=TR     (private)
+      """
+    expect gloss("why garden:1.2").contains("wok=work im=TR: confirmed 1 time\n")
+    expect gloss("why garden:1.3") == "gaden isn't made of known parts in a known order."
+    expect gloss("why rite:1.2").contains("rite:1.2  Tambaran wokim mambu.")
+  })
+}
+
 table Change | arguments: Str {
   add        | "add new garden.txt"
   private    | "private garden"
