@@ -1,5 +1,6 @@
 // The commands that change the notebook. Each returns what to tell the linguist.
 import ./analysis { Entry, entries_of, notation }
+import ./changes { reporting, still_confirmed }
 import ./notebook { Notebook }
 import ./place { Address, Place }
 import ./refusal { refusal }
@@ -18,15 +19,26 @@ pub fn mark(edit notebook: Notebook, name: Str, is_private: Bool) -> Text {
 
 pub fn confirm(edit notebook: Notebook, place: Place, entries: [Entry], may_replace: Bool) -> Text {
   at = notebook.find_word(place)
-  notebook.confirm(at, entries, may_replace)
-  confirmation(notebook, at)
+  was = notebook.word(at).decision
+  named = [place.text]
+  var report =
+    reporting(edit notebook, named, (edit book) => book.confirm(at, entries, may_replace))
+  if was is :confirmed(parts) and entries_of(parts) != entries {
+    report.add(still_confirmed(notebook, parts, named))
+  }
+
+  confirmation(notebook, at) + report
 }
 
 pub fn accept(edit notebook: Notebook, places: [Place]) -> Text {
-  accepted = notebook.accept(places.flat_map(place => notebook.find_words(place)))
+  addresses = places.flat_map(place => notebook.find_words(place))
+  var accepted = List<Address>()
+  report = reporting(edit notebook, names(places), (edit book) => accepted = book.accept(addresses))
   if accepted.is_empty() { fail refusal("there's no suggestion there to accept") }
-  accepted.map(at => confirmation(notebook, at)).join("")
+  accepted.map(at => confirmation(notebook, at)).join("") + report
 }
+
+fn names(places: [Place]) -> List<Text> { places.map(place => place.text) }
 
 fn confirmation(notebook: Notebook, at: Address) -> Text {
   :confirmed(parts) = notebook.word(at).decision else panic("the word was just confirmed")
@@ -40,18 +52,16 @@ pub fn reject(edit notebook: Notebook, place: Place) -> Text {
 }
 
 pub fn withdraw(edit notebook: Notebook, places: [Place]) -> Text {
-  var count = 0
-  for place in places {
-    // A slip of the keyboard mustn't undo a whole text's work.
-    if place.line is none {
-      fail refusal("name the lines or words to withdraw, as in {place.text}:1")
-    }
-
-    for at in notebook.find_words(place) {
-      if notebook.word(at).decision is not :open { count += 1 }
-      notebook.withdraw(at)
-    }
+  // A slip of the keyboard mustn't undo a whole text's work.
+  if places.first_where(place => place.line is none) is some(whole) {
+    fail refusal("name the lines or words to withdraw, as in {whole.text}:1")
   }
 
-  "Withdrew {count.with_noun("decision", "decisions")}.\n"
+  addresses = places.flat_map(place => notebook.find_words(place))
+  count = Set.of(addresses).count(at => notebook.word(at).decision is not :open)
+  report = reporting(edit notebook, names(places), (edit book) => {
+    for at in addresses { book.withdraw(at) }
+  })
+
+  "Withdrew {count.with_noun("decision", "decisions")}.\n{report}"
 }

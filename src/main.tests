@@ -76,7 +76,8 @@ test "a damaged notebook is never saved over" (position: u16) with scenarios {
 test "a confirmed analysis is printed under its word" with scenarios {
   with_texts(() => {
     _ = gloss("confirm garden:1.1 em=3SG")
-    expect gloss("confirm garden:1.2 wok=work im=TR") == "Confirmed garden:1.2: wok=work im=TR"
+    expect gloss("confirm garden:1.2 wok=work im=TR")
+      == "Confirmed garden:1.2: wok=work im=TR\nNew suggestions: 1 in rite (private)."
     expect gloss("show garden:1") == """
       garden:1
         1    2        3
@@ -244,6 +245,33 @@ test "why gives the evidence for a suggestion, but doesn't quote a private text"
     expect gloss("why garden:1.2").contains("wok=work im=TR: confirmed 1 time\n")
     expect gloss("why garden:1.3") == "gaden isn't made of known parts in a known order."
     expect gloss("why rite:1.2").contains("rite:1.2  Tambaran wokim mambu.")
+  })
+}
+
+test "changing an analysis reports the texts that it affects, and what's left as it was"
+    with scenarios {
+  with_texts(() => {
+    _ = gloss("add house -", "Wokim haus.\nMi wokim, yu wokim.")
+    _ = gloss("confirm garden:1.2 wokim=make")
+    _ = gloss("accept house:1")
+    expect gloss("confirm garden:1.2 wok=work im=TR --replace") == """
+      Confirmed garden:1.2: wok=work im=TR
+      garden: 1 word changed
+        wokim=make  →  wok=work im=TR  at 1.2
+      rite (private): 1 word changed, in line 1
+      house: 2 words changed
+        ?wokim=make  →  ?wok=work im=TR  at 2.2, 2.4
+      house: the old analysis is still confirmed at 1.1
+      """
+    expect gloss("withdraw garden:1 house:1") == """
+      Withdrew 2 decisions.
+      garden: 1 word changed
+        wok=work im=TR  →  ***  at 1.2
+      rite (private): 1 word changed, in line 1
+      house: 3 words changed
+        wokim=make       →  ***  at 1.1
+        ?wok=work im=TR  →  ***  at 2.2, 2.4
+      """
   })
 }
 

@@ -1,0 +1,113 @@
+// Finds the words that a change affects, by comparing how every word reads before and after it.
+import unicode
+import ./analysis { Part, entries_of, notation }
+import ./notebook { Notebook }
+import ./place { Address }
+import ./suggestions { Reading, Suggestions }
+import ./transcript { Transcript }
+
+type Change { at: Address, was: Reading, now: Reading }
+
+// Makes a change that adds and removes no words, and returns a report of the texts that it affects.
+// A private text's words are only given if it's among those `named`.
+pub fn reporting<E>(
+  edit notebook: Notebook,
+  named: [Text],
+  change: fn(edit Notebook) fails E,
+) -> Text {
+  before = copy notebook.texts
+  suggested_before = Suggestions.of(before)
+  change(edit notebook)
+  suggested_now = Suggestions.of(notebook.texts)
+
+  var report = "", newly_suggested = List<Text>()
+  for t, text in notebook.texts {
+    var changes = List<Change>(), new_count = 0
+    for l, line in text.lines {
+      for w, word in line.words {
+        was = suggested_before.reading(before[t].lines[l].words[w])
+        now = suggested_now.reading(word)
+        if was is :unknown {
+          if now is :suggested(_, _) { new_count += 1 }
+        } else if parts_of(was) != parts_of(now) {
+          changes.push(Change { at: Address { text: t, line: l, word: w }, was, now })
+        }
+      }
+    }
+
+    if not changes.is_empty() { report.add(text_report(text, changes, named)) }
+    if new_count > 0 { newly_suggested.push("{new_count} in {text.title()}") }
+  }
+
+  if not newly_suggested.is_empty() {
+    report.add("New suggestions: {newly_suggested.join(", ")}.\n")
+  }
+
+  report
+}
+
+fn parts_of(reading: Reading) -> [Part] {
+  match reading {
+    :confirmed(parts) | :suggested(parts, _) => parts
+    :unknown => []
+  }
+}
+
+fn text_report(text: Transcript, changes: [Change], named: [Text]) -> Text {
+  // All that's told of a private text is its name, and the lines that the changes are in.
+  claim if text.is_private and not named.has(text.name) {
+    result == private_report(text.name, changes.map(change => change.at.line))
+  }
+
+  if not text.may_be_quoted(named) {
+    return private_report(text.name, changes.map(change => change.at.line))
+  }
+
+  rows = changes
+    .group_by(change => (describe(change.was), describe(change.now)))
+    .map((readings, group) => {
+      places = group.map(change => change.at.numbers()).join(", ")
+      row: List<Text> = ["  {readings.0}", "→", readings.1, "at {places}"]
+      row
+    })
+
+  "{text.title()}: {changes.size.with_noun("word", "words")} changed\n{unicode.format_table(rows, [])}"
+}
+
+// `lines` has the line of each word that changed.
+fn private_report(name: Str, lines: [Size]) -> Text {
+  var numbers = lines.map(line => "{line + 1}")
+  numbers.dedup()
+  place = "{if numbers.size == 1 { "line" } else { "lines" }} {numbers.join(", ")}"
+  "{name} (private): {lines.size.with_noun("word", "words")} changed, in {place}\n"
+}
+
+fn describe(reading: Reading) -> Text {
+  match reading {
+    :confirmed(parts) => notation(entries_of(parts))
+    :suggested(parts, _) => "?{notation(entries_of(parts))}"
+    :unknown => "***"
+  }
+}
+
+// After one word's analysis has been replaced, says where the old analysis is still confirmed.
+pub fn still_confirmed(notebook: Notebook, replaced: [Part], named: [Text]) -> Text {
+  entries = entries_of(replaced)
+  var report = ""
+  for t, text in notebook.texts {
+    var places = List<Text>()
+    for l, line in text.lines {
+      for w, word in line.words {
+        if word.decision is :confirmed(parts) and entries_of(parts) == entries {
+          places.push(Address { text: t, line: l, word: w }.numbers())
+        }
+      }
+    }
+
+    if places.is_empty() { continue }
+    location = if text.may_be_quoted(named) { " at {places.join(", ")}" } else { "" }
+    report.add("{text.title()}: the old analysis is still confirmed{location}\n")
+  }
+
+  report
+}
