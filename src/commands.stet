@@ -4,6 +4,7 @@ import ./changes { reporting, still_confirmed }
 import ./notebook { Notebook }
 import ./place { Address, Place }
 import ./refusal { refusal }
+import ./revision { Revision }
 import ./transcript { Transcript }
 
 pub fn add(edit notebook: Notebook, text: Transcript) -> Text {
@@ -64,4 +65,30 @@ pub fn withdraw(edit notebook: Notebook, places: [Place]) -> Text {
   })
 
   "Withdrew {count.with_noun("decision", "decisions")}.\n{report}"
+}
+
+// Revises the confirmed words in these places, or in every text if there are none.
+pub fn revise(edit notebook: Notebook, revision: Revision, places: [Place]) -> Text {
+  scope = if places.is_empty() {
+    notebook.texts.map(text => Place { text: text.name })
+  } else {
+    copy places
+  }
+
+  addresses = Set.of(scope.flat_map(place => notebook.find_words(place)))
+  var count = 0
+  report = reporting(edit notebook, names(places), (edit book) => {
+    for at in addresses {
+      if book.revise(at, revision) { count += 1 }
+    }
+  })
+
+  if count == 0 {
+    fail refusal(
+      "no confirmed word{if places.is_empty() { "" } else { " there" }} has {notation(revision.from)}"
+    )
+  }
+
+  words = count.with_noun("confirmed word", "confirmed words")
+  "Changed {notation(revision.from)} to {notation(revision.to)} in {words}.\n{report}"
 }

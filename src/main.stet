@@ -3,13 +3,14 @@ import cli
 import io
 import system
 import ./aligned { Layout }
-import ./analysis { Entry, parse_entry }
+import ./analysis { Entry, parse_entry, parse_gloss }
 import ./commands
 import ./dictionary
 import ./excerpts { Excerpts }
 import ./listings
 import ./place { Place, parse_place }
 import ./refusal { Refusal, refusal }
+import ./revision { Revision }
 import ./store { Store }
 import ./suggestions { Suggestions }
 import ./transcript { Line, Name, Transcript, parse_lines }
@@ -17,6 +18,7 @@ import ./transcript { Line, Name, Transcript, parse_lines }
 // Suggests word-by-word glosses for transcripts, from the analyses that you've confirmed.
 data Options {
   notebook: cli.File?,  // where the texts are kept, if not in glosses.json
+  dry_run: Bool,        // report what would change, and save nothing
   command: Command,
 }
 
@@ -32,6 +34,9 @@ type Command =
   | why(word: Text)  // explain a word's suggestion, and list its rivals
   | dictionary(Dictionary)  // list the entries that confirmed words use
   | examples(entry: Text, Examples)  // print the lines where an entry is confirmed
+  | correct(entry: Text, gloss: Text, Revise)  // give an entry another gloss
+  | divide(entry: Text, parts: Operands, Revise)  // divide an entry into parts
+  | join(entry: Text, parts: Operands, Revise)  // make an entry of parts that are side by side
   | private(text: Text)  // mark a text as private
   | public(text: Text)  // take that mark off
 
@@ -64,11 +69,15 @@ data Examples {
   width: Size = 80,  // wrap at this many columns
 }
 
+data Revise {
+  at: List<Text>,  // change only this text, line or word. It can be repeated
+}
+
 Options is cli.Cli { notebook as "--notebook FILE", command as "COMMAND" }
 
 // Returns what to print.
 fn run(options: Options) -> Text {
-  store = Store { path: options.notebook?.path() else "glosses.json" }
+  store = Store { path: options.notebook?.path() else "glosses.json", is_dry_run: options.dry_run }
   match options.command {
     :add(name, file, add) => {
       text = Transcript { name, is_private: add.private, lines: read_transcript(file.path()) }
@@ -101,9 +110,19 @@ fn run(options: Options) -> Text {
       layout = Layout { width: examples.width, has_numbers: false }
       dictionary.examples(excerpts, Suggestions.of(notebook.texts), parse_entry(entry), layout)
     }
+    :correct(entry, gloss, scope) =>
+      revise(store, Revision.correct(parse_entry(entry), parse_gloss(gloss)), scope)
+    :divide(entry, parts, scope) =>
+      revise(store, Revision.divide(parse_entry(entry), parse_entries(parts)), scope)
+    :join(entry, parts, scope) =>
+      revise(store, Revision.join(parse_entry(entry), parse_entries(parts)), scope)
     :private(name) => store.update((edit notebook) => commands.mark(edit notebook, name, true))
     :public(name) => store.update((edit notebook) => commands.mark(edit notebook, name, false))
   }
+}
+
+fn revise(store: Store, revision: Revision, scope: Revise) -> Text {
+  store.update((edit notebook) => commands.revise(edit notebook, revision, parse_places(scope.at)))
 }
 
 fn read_transcript(path: Path?) -> List<Line> {

@@ -3,6 +3,7 @@ import json { Json }
 import ./analysis { Entry, entries_of, notation }
 import ./place { Address, Place }
 import ./refusal { refusal }
+import ./revision { Revision }
 import ./suggestions { Suggestions }
 import ./transcript { Transcript }
 import ./word { Word }
@@ -130,4 +131,15 @@ pub fn Notebook.reject(edit self, at: Address) {
 
 pub fn Notebook.withdraw(edit self, at: Address) {
   @texts[at.text].lines[at.line].words[at.word].withdraw()
+}
+
+// Returns true if the word is confirmed, and used the entries that are revised.
+pub fn Notebook.revise(edit self, at: Address, revision: Revision) -> Bool {
+  edit word = @texts[at.text].lines[at.line].words[at.word]
+  :confirmed(parts) = word.decision else return false
+  entries = revision.apply(entries_of(parts)) else return false
+  if word.confirm(entries) { return true }
+
+  // The word may be in a private text, so the message doesn't quote it.
+  fail refusal("the new parts don't spell the word at {@texts[at.text].name}:{at.numbers()}")
 }

@@ -2,12 +2,12 @@
 import io
 import json
 import ./notebook { Notebook }
-import ./refusal { Refusal, refusal }
+import ./refusal { refusal }
 
-pub data Store { path: Path }
+pub data Store { path: Path, is_dry_run: Bool }
 
-pub fn Store.load(self) -> Notebook {
-  saved = io.read(@path) catch io.Error { reason: :missing, .. } { fail missing_notebook() }
+pub fn Store.load(self, may_create: Bool = false) -> Notebook {
+  saved = io.read(@path) catch io.Error { reason: :missing, .. } { return start(may_create) }
   decode(saved)
 }
 
@@ -18,10 +18,16 @@ pub fn Store.update<E>(
   may_create: Bool = false,
   apply: pure fn(edit Notebook) -> Text fails E,
 ) -> Text {
+  claim if @is_dry_run { io.update never called }
+
+  if @is_dry_run {
+    var notebook = @load(may_create)
+    return "{apply(edit notebook)}This was a dry run, so nothing was saved.\n"
+  }
+
   var report = ""
   io.update(@path, contents => {
-    if contents is none and not may_create { fail missing_notebook() }
-    var notebook = if contents is some(saved) { decode(saved) } else { Notebook() }
+    var notebook = if contents is some(saved) { decode(saved) } else { start(may_create) }
     report = apply(edit notebook)
     json.encode(notebook).into_bytes()
   })
@@ -33,6 +39,7 @@ fn decode(saved: [u8]) -> Notebook {
   json.decode_saved<Notebook>(saved) catch e { fail refusal("the notebook can't be read: {e}") }
 }
 
-fn missing_notebook() -> Refusal {
-  refusal("there's no notebook here. Add a text to start one, or name one with --notebook")
+fn start(may_create: Bool) -> Notebook {
+  if may_create { return Notebook() }
+  fail refusal("there's no notebook here. Add a text to start one, or name one with --notebook")
 }
