@@ -7,6 +7,7 @@ import ./word { Word }
 
 pub data Layout { width: Size, has_numbers: Bool }
 
+pub const default_width = 80
 const indent = "  "
 const gap = "  "
 const unknown_mark = "***"

@@ -8,24 +8,25 @@ import ./transcript { Transcript }
 
 type Change { at: Address, was: Reading, now: Reading }
 
-// Makes a change that adds and removes no words, and returns a report of the texts that it affects.
-// A private text's words are only given if it's among those `named`.
+// Makes a change, and returns a report of the texts that it affects. It may remove a whole text,
+// but not add or move words. A private text's words are only given if it's among those `named`.
 pub fn reporting<E>(
   edit notebook: Notebook,
   named: [Text],
   change: fn(edit Notebook) fails E,
 ) -> Text {
-  before = copy notebook.texts
-  suggested_before = Suggestions.of(before)
+  before = Map.of(notebook.texts, text => (text.name, text.lines))
+  suggested_before = Suggestions.of(notebook.texts)
   change(edit notebook)
   suggested_now = Suggestions.of(notebook.texts)
 
   var report = "", newly_suggested = List<Text>()
   for t, text in notebook.texts {
+    earlier = before[text.name]
     var changes = List<Change>(), new_count = 0
     for l, line in text.lines {
       for w, word in line.words {
-        was = suggested_before.reading(before[t].lines[l].words[w])
+        was = suggested_before.reading(earlier[l].words[w])
         now = suggested_now.reading(word)
         if was is :unknown {
           if now is :suggested(_, _) { new_count += 1 }

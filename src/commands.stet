@@ -1,16 +1,37 @@
 // The commands that change the notebook. Each returns what to tell the linguist.
+import ./aligned { Layout, default_width }
 import ./analysis { Entry, entries_of, notation }
 import ./changes { reporting, still_confirmed }
+import ./listings
 import ./notebook { Notebook }
 import ./place { Address, Place }
 import ./refusal { refusal }
 import ./revision { Revision }
-import ./transcript { Transcript }
+import ./transcript { Transcript, printable }
 
 pub fn add(edit notebook: Notebook, text: Transcript) -> Text {
   notebook.add(text)
   lines = text.lines.size.with_noun("line", "lines")
   "Added {text.title()}: {lines}, {text.word_count().with_noun("word", "words")}.\n"
+}
+
+pub fn remove(edit notebook: Notebook, name: Str, is_forced: Bool) -> Text {
+  addresses = notebook.find_words(Place { text: name })
+  if not is_forced and addresses.any(at => notebook.word(at).is_confirmed()) {
+    fail refusal("{name} has confirmed words. To lose them with it, add --force")
+  }
+
+  report = reporting(edit notebook, [], (edit book) => book.remove(name))
+  "Removed {name}.\n{report}"
+}
+
+pub fn retype(edit notebook: Notebook, place: Place, utterance: Text?, translation: Text?) -> Text {
+  notebook.retype(place, checked(utterance), checked(translation))
+  listings.show(notebook, place, Layout { width: default_width, has_numbers: true })
+}
+
+fn checked(typed: Text?) -> Text? {
+  printable(try typed) else fail refusal("a line can't have a control character in it")
 }
 
 pub fn mark(edit notebook: Notebook, name: Str, is_private: Bool) -> Text {

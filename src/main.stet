@@ -2,7 +2,7 @@
 import cli
 import io
 import system
-import ./aligned { Layout }
+import ./aligned { Layout, default_width }
 import ./analysis { Entry, parse_entry, parse_gloss }
 import ./commands
 import ./dictionary
@@ -37,6 +37,8 @@ type Command =
   | correct(entry: Text, gloss: Text, Revise)  // give an entry another gloss
   | divide(entry: Text, parts: Operands, Revise)  // divide an entry into parts
   | join(entry: Text, parts: Operands, Revise)  // make an entry of parts that are side by side
+  | retype(line: Text, Retype)  // mend a line's transcription or translation
+  | remove(text: Text, Remove)  // remove a text
   | private(text: Text)  // mark a text as private
   | public(text: Text)  // take that mark off
 
@@ -47,8 +49,8 @@ data Add {
 }
 
 data Show {
-  width: Size = 80,  // wrap at this many columns
-  plain: Bool,       // leave out the words' numbers
+  width: Size = default_width,  // wrap at this many columns
+  plain: Bool,                  // leave out the words' numbers
 }
 
 data Confirm {
@@ -65,12 +67,21 @@ data Dictionary {
 }
 
 data Examples {
-  text: Text?,       // look only in this text, even if it's private
-  width: Size = 80,  // wrap at this many columns
+  text: Text?,                  // look only in this text, even if it's private
+  width: Size = default_width,  // wrap at this many columns
 }
 
 data Revise {
   at: List<Text>,  // change only this text, line or word. It can be repeated
+}
+
+data Retype {
+  words: Text?,        // the whole line, as it should be
+  translation: Text?,  // its free translation
+} where words is not none or translation is not none, "give --words or --translation"
+
+data Remove {
+  force: Bool,  // remove it even if it has confirmed words
 }
 
 Options is cli.Cli { notebook as "--notebook FILE", command as "COMMAND" }
@@ -116,6 +127,11 @@ fn run(options: Options) -> Text {
       revise(store, Revision.divide(parse_entry(entry), parse_entries(parts)), scope)
     :join(entry, parts, scope) =>
       revise(store, Revision.join(parse_entry(entry), parse_entries(parts)), scope)
+    :retype(line, retype) => store.update((edit notebook) => {
+      commands.retype(edit notebook, parse_place(line), retype.words, retype.translation)
+    })
+    :remove(name, remove) =>
+      store.update((edit notebook) => commands.remove(edit notebook, name, remove.force))
     :private(name) => store.update((edit notebook) => commands.mark(edit notebook, name, true))
     :public(name) => store.update((edit notebook) => commands.mark(edit notebook, name, false))
   }

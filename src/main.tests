@@ -336,6 +336,33 @@ test "a revision that would misspell any word changes none" with scenarios {
   })
 }
 
+test "a line can be retyped, but not at the cost of a confirmed word" with scenarios {
+  with_undivided_entry(() => {
+    expect gloss("retype garden:1 --words 'Em i wokim, gaden!'") == """
+      garden:1
+        1    2    3       4
+        Em   i    wokim,  gaden!
+        Em   i    wokim   gaden
+        ***  ***  make    ***
+        ‘She makes a garden.’
+      """
+    expect gloss("retype garden:1 --translation 'He digs.'").ends_with("make    ***\n  ‘He digs.’")
+    expect refused("retype garden:1 --words 'Em i wakim gaden'").starts_with("word 3 is confirmed")
+    expect refused("retype garden --words Em") == "name one line, as in garden:1"
+  })
+}
+
+test "removing a text takes its evidence with it" with scenarios {
+  with_undivided_entry(() => {
+    expect refused("remove garden")
+      == "garden has confirmed words. To lose them with it, add --force"
+    expect gloss("remove garden --force") == "Removed garden."
+    expect gloss("remove rite --force")
+      == "Removed rite.\nhouse: 1 word changed\n  ?wokim=make  →  ***  at 1.1"
+    expect gloss("remove house") == "Removed house."
+  })
+}
+
 table Change | arguments: Str {
   add        | "add new garden.txt"
   private    | "private garden"

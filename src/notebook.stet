@@ -28,6 +28,8 @@ pub fn Notebook.add(edit self, take text: Transcript) {
   @texts.push(text)
 }
 
+pub fn Notebook.remove(edit self, name: Str) { _ = @texts.remove(@find_text(name)) }
+
 pub fn Notebook.set_private(edit self, name: Str, is_private: Bool) {
   at = @find_text(name)
   @texts[at].is_private = is_private
@@ -142,4 +144,15 @@ pub fn Notebook.revise(edit self, at: Address, revision: Revision) -> Bool {
 
   // The word may be in a private text, so the message doesn't quote it.
   fail refusal("the new parts don't spell the word at {@texts[at.text].name}:{at.numbers()}")
+}
+
+pub fn Notebook.retype(edit self, place: Place, utterance: Text?, translation: Text?) {
+  if place.line is none or place.word is not none {
+    fail refusal("name one line, as in {place.text}:{place.line else 1}")
+  }
+
+  (text, lines) = @find_lines(place)
+  edit line = @texts[text].lines[lines[0]]
+  if utterance is some(typed) { line.retype(typed) }
+  if translation is some(typed) { line.translation = typed }
 }

@@ -58,6 +58,27 @@ pub fn parse_line(utterance: Str) -> Line {
   line
 }
 
+// Replaces the line's words. Those that are the same at its start and its end keep their decisions,
+// and none of the rest may be confirmed.
+pub fn Line.retype(edit self, utterance: Str) {
+  var line = Line { ..parse_line(utterance), translation: @translation }
+  shorter = min(@words.size, line.words.size)
+  var front = 0, back = 0
+  while front < shorter and line.words[front].inherit(@words[front]) { front += 1 }
+  while front + back < shorter {
+    if not line.words[line.words.size - 1 - back].inherit(@words[@words.size - 1 - back]) { break }
+    back += 1
+  }
+
+  for at in front..@words.size - back {
+    if @words[at].is_confirmed() {
+      fail refusal("word {at + 1} is confirmed. Withdraw it first, or retype one spot at a time")
+    }
+  }
+
+  self = line
+}
+
 // Tabs become spaces. Other control characters would garble the aligned text, so this returns none.
 pub fn printable(typed: Str) -> Text? {
   text = unicode.trim(typed).replace("\t", " ")

@@ -1,3 +1,5 @@
+import ./analysis { Entry }
+
 fn spellings(utterance: Str) -> List<Text> {
   parse_line(utterance).words.map(word => word.spelling)
 }
@@ -32,4 +34,27 @@ test "a transcript that can't be used is refused with its line number" {
   expect parse_lines("\n> He left.") fails refusal("line 2 has no utterance to translate")
   expect parse_lines("a\nb\u{1b}[2J") fails refusal("line 2 has a control character in it")
   expect parse_lines(" \n") fails refusal("the transcript is empty")
+}
+
+test "retyping keeps every confirmed word, or is refused" (
+  was: List<(Bool, Bool)>,
+  now: List<Bool>,
+) {
+  var line = parse_line(was.map(((is_a, _)) => if is_a { "a" } else { "b" }).join(" "))
+  for at, edit word in line.words {
+    if was[at].1 {
+      expect word.confirm([Entry { form: word.spelling, gloss: "G{at}" }])
+    }
+  }
+
+  before = copy line
+  typed = now.map(is_a => if is_a { "a" } else { "b" }).join(" ")
+  line.retype(typed) catch _ {
+    expect line == before and line.words.any(word => word.is_confirmed())
+    return
+  }
+
+  expect line.written() == typed
+  expect line.words.filter(word => word.is_confirmed())
+    == before.words.filter(word => word.is_confirmed())
 }

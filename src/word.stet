@@ -41,6 +41,13 @@ pub fn Word.accept(edit self, take parts: List<Part>) {
   @decision = :confirmed(parts)
 }
 
+// Takes over the decision about a word with exactly the same spelling, or else returns false.
+pub fn Word.inherit(edit self, earlier: Word) -> Bool {
+  if earlier.spelling != @spelling { return false }
+  @decision = earlier.decision
+  true
+}
+
 pub fn Word.reject(edit self) { @decision = :rejected }
 
 pub fn Word.withdraw(edit self) { @decision = :open }
