@@ -1,0 +1,57 @@
+#!/bin/sh
+# Runs each command on a corpus as large as years of fieldwork: 200,000 words in 100 texts, about
+# half of them confirmed. Set WORDS_PER_TEXT to try another size.
+set -e
+
+python3 - <<'PY'
+import json, os, random
+
+random.seed(1)
+syllables = [c + v for c in "ptkmnŋswlr" for v in "aeiouɨ"]
+stems = sorted({"".join(random.choices(syllables, k=3)) for _ in range(4000)})
+weights = [1 / rank for rank in range(1, len(stems) + 1)]
+
+def word(stem, is_confirmed):
+    parts = [(stems[stem], f"stem{stem}")]
+    if random.random() < 0.4:
+        parts.insert(0, random.choice([("na", "1SG"), ("yu", "2SG"), ("ol", "3PL")]))
+    if random.random() < 0.6:
+        parts.append(random.choice([("im", "TR"), ("pa", "PST"), ("ŋe", "FUT")]))
+    made = {"spelling": "".join(form for form, _ in parts)}
+    if is_confirmed and stem % 10 != 9:
+        made["decision"] = {"confirmed": [{"spelling": f, "gloss": g} for f, g in parts]}
+    return made
+
+texts = []
+for number in range(100):
+    drawn = random.choices(range(len(stems)), weights, k=int(os.environ.get("WORDS_PER_TEXT", 2000)))
+    words = [word(stem, number % 2 == 0) for stem in drawn]
+    lines = [{"words": words[at : at + 10]} for at in range(0, len(words), 10)]
+    texts.append({"name": f"t{number}", "is_private": number % 10 == 4, "lines": lines})
+with open("glosses.json", "w") as file:
+    json.dump({"texts": texts}, file)
+PY
+
+# Checks that the command succeeds, and prints the pattern.
+expect() {
+  pattern=$1
+  shift
+  "$PROGRAM" "$@" > out
+  grep -q -- "$pattern" out || { echo "$*: expected $pattern, but got: $(head -n 3 out)"; exit 1; }
+}
+
+expect '^t99 ' texts
+expect '?1SG-stem0-TR' show t1
+expect 'Left out: 10 private texts' unknown
+expect '^im=TR ' dictionary
+expect 'stem0-TR' examples im=TR
+expect 'is confirmed here\|known' why t0:1.1
+expect '^Confirmed t1:' accept t1
+expect '^t4 (private): .* changed, in lines' correct im=TR TRANS
+expect '→ .* i=A m=B' divide im=TRANS i=A m=B
+expect '^Removed t0' remove t0 --force
+
+# A transcript with no spaces is one very long word.
+python3 -c 'print("na" * 100000)' > long.txt
+expect '1 word' add long long.txt
+expect '\*\*\*' show long
