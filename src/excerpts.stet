@@ -55,7 +55,9 @@ pub fn Excerpts.example(self, at: Address) -> List<Text> {
   ]
 }
 
+// A printed list may be passed around, so it says if it's private, or incomplete.
 pub fn Excerpts.footnote(self) -> Text {
+  if @texts is [text] and text.is_private { return "This is from a private text.\n" }
   if @withheld == 0 { return "" }
   "Left out: {@withheld.with_noun("private text", "private texts")}.\n"
 }

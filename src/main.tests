@@ -193,6 +193,7 @@ test "unknown forms are listed by frequency, with no help from a private text" w
     expect gloss("unknown --text rite --top 1") == """
       count  form   first at  example
           1  mambu  rite:1.3  Tambaran wokim mambu.
+      This is from a private text.
       """
     _ = gloss("reject garden:2.5")
     expect gloss("unknown").contains("1  kukim ")
@@ -219,7 +220,7 @@ test "the dictionary and its examples leave out private texts and mere suggestio
       Left out: 1 private text.
       """
     expect gloss("dictionary --text rite").lines().map(line => line.cut(' ').0)
-      == ["entry", "im=TR", "tambaran=spirit", "wok=work"]
+      == ["entry", "im=TR", "tambaran=spirit", "wok=work", "This"]
     expect gloss("examples im=TR") == "There's no example of im=TR.\nLeft out: 1 private text."
     expect gloss("examples im=TR --text rite") == """
       rite:1 (private)
@@ -227,6 +228,7 @@ test "the dictionary and its examples leave out private texts and mere suggestio
         Tambaran  wok-im   mambu
         spirit    work-TR  ***
         ‘The spirit makes the flutes.’
+      This is from a private text.
       """
     _ = gloss("accept garden:2")
     expect gloss("examples kuk=cook").count("garden:2\n") == 1
