@@ -15,6 +15,8 @@ import ./store { Store }
 import ./suggestions { Suggestions }
 import ./transcript { Line, Name, Transcript, parse_lines }
 
+claim never uses files except [files.read, Store.update]
+
 // Suggests word-by-word glosses for transcripts, from the analyses that you've confirmed.
 data Options {
   notebook: cli.File?,  // where the texts are kept, if not in glosses.json

@@ -65,6 +65,14 @@ test "only adding a text starts a notebook" with scenarios {
   })
 }
 
+test "a notebook that was edited to have two texts of one name is refused" with scenarios {
+  with_texts(() => {
+    saved = read_file("glosses.json") else panic("it was just saved")
+    write_file("glosses.json", saved.replace(`"rite"`, `"garden"`))
+    expect refused("why garden:1.1").starts_with("the notebook can't be read")
+  })
+}
+
 test "a damaged notebook is never saved over" (position: u16) with scenarios {
   with_texts(() => {
     saved = read_file("glosses.json") else panic("it was just saved")

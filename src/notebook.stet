@@ -9,6 +9,11 @@ import ./transcript { Transcript }
 import ./word { Word }
 
 pub type Notebook { pub readonly texts: List<Transcript> }
+  // Naming a public text can never bring out a private one of the same name.
+  // allow(slow-guard): a linguist has hundreds of texts, or at most a few thousand.
+  claim every j in 0..@texts.size {
+    every i in 0..j { @texts[i].name != @texts[j].name }
+  }
 
 pub Notebook is Json { is_saved = true }
 
