@@ -55,7 +55,6 @@ pub fn spell(parts: [Part], spelling: Str) -> Bool {
   for at, part in parts {
     invariant 0 <= start <= spelling.size and joined(parts[..at]) == spelling.bytes[..start]
 
-    prove joined(parts) == joined(parts[..at]) + part.spelling.bytes + joined(parts[at + 1..])
     if not spelling.bytes[start..].starts_with(part.spelling) { return false }
     start += part.spelling.size
   }
@@ -71,7 +70,6 @@ pub fn cut(spelling: Str, entries: [Entry]) -> List<Part>? {
 
   var parts = List<Part>(), start = 0
   for entry in entries {
-    invariant 0 <= start <= spelling.size
     invariant joined(parts) == spelling.bytes[..start]
 
     size = try prefix_size(spelling[start..], entry.form)

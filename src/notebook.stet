@@ -95,12 +95,9 @@ pub fn Notebook.confirm(edit self, at: Address, entries: [Entry], may_replace: B
 pub fn Notebook.accept(edit self, addresses: [Address]) -> List<Address> {
   claim keeps_confirmed(old @texts, @texts)
 
-  spec was = @texts
   suggestions = Suggestions.of(@texts)
   var accepted = List<Address>()
   for at in addresses {
-    invariant keeps_confirmed(was, @texts)
-
     edit word = @texts[at.text].lines[at.line].words[at.word]
     if suggestions.reading(word) is :suggested(parts, _) {
       word.accept(parts)
