@@ -30,7 +30,7 @@ pub fn notation(entries: [Entry]) -> Text { entries.map(entry => entry.notation(
 
 pub fn parse_gloss(typed: Str) -> Gloss {
   Gloss.of(typed) else fail refusal(
-    "a gloss can't be empty, begin with ? or *, or have a space, -, + or = in it. Join its words with dots, as in go.down"
+    "a gloss is one word, such as go.down. It can't have -, + or = in it, or begin with ? or *"
   )
 }
 
