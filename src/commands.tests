@@ -144,17 +144,20 @@ fn take_step(edit notebook: Notebook, edit cells: List<Cell>, step: Step) -> Tex
 }
 
 fn check_readings(now: [Reading], cells: [Cell]) {
-  confirmed = cells.filter_map(cell => cell.confirmed)
+  confirmed = cells
+    .filter_map(cell => cell.confirmed)
+    .map(analysis => (analysis.map(morph => morph.0).join(""), analysis))
   for slot, cell in cells {
-    candidates = model.candidates(confirmed, spellings[slot].lower_ascii())
+    form = spellings[slot].lower_ascii()
+    candidates = model.candidates(confirmed, form)
     match now[slot] {
       :confirmed(parts) => expect cell.confirmed == to_analysis(parts)
       :unknown => expect cell.confirmed is none and (cell.is_rejected or candidates.is_empty())
       :suggested(parts, has_rivals) => {
         expect cell == Cell {} and candidates.has(to_analysis(parts))
         expect has_rivals == (candidates.size > 1)
-        best = model.rank(confirmed, to_analysis(parts))
-        expect candidates.all(other => best <= model.rank(confirmed, other))
+        best = model.rank(confirmed, form, to_analysis(parts))
+        expect candidates.all(other => best <= model.rank(confirmed, form, other))
       }
     }
 

@@ -2,6 +2,7 @@
 import server/scenarios {
   CommandResult, check_all_or_nothing, check_concurrent, read_file, run_command, write_file,
 }
+import ./sessions
 
 const garden = "Em wokim gaden.\n> She makes a garden.\nMi kuk, na em kukim kaukau.\n"
 const rite = "Tambaran wokim mambu.\n> The spirit makes the flutes.\n"
@@ -371,6 +372,10 @@ test "removing a text takes its evidence with it" with scenarios {
       == "Removed rite.\nhouse: 1 word changed\n  ?wokim=make  →  ***  at 1.1"
     expect gloss("remove house") == "Removed house."
   })
+}
+
+test "a generated session agrees with a plain model of the notebook" (seed: u64) with scenarios {
+  with_no_notebook(() => sessions.play(seed))
 }
 
 table Change | arguments: Str {

@@ -4,7 +4,22 @@
 pub type Morph = (Text, Text)
 pub type Analysis = List<Morph>
 
-pub fn spelled(analysis: [Morph]) -> Text { analysis.map(morph => morph.0).join("") }
+// A confirmed word's form, and its analysis.
+pub type Example = (Text, Analysis)
+
+// This only knows the letters that the generated sessions use.
+pub fn form_of(spelling: Str) -> Text {
+  spelling.lower_ascii().replace("Á", "á").replace("a\u{301}", "á").replace("’", "'")
+}
+
+// What's left of a form after its first part, and any hyphen that follows that.
+fn after_part(form: Str, morph: Morph) -> Str? { (try form.strip_prefix(morph.0)).trim_prefix("-") }
+
+pub fn spells(analysis: [Morph], form: Str) -> Bool {
+  var rest = form
+  for morph in analysis { rest = after_part(rest, morph) else return false }
+  rest.is_empty()
+}
 
 fn is_stem(morph: Morph) -> Bool { morph.1 != morph.1.upper_ascii() }
 
@@ -53,25 +68,28 @@ fn all_cuts(known: [Morph], form: Str) -> List<Analysis> {
   if form.is_empty() { return [[]] }
   var cuts = List<Analysis>()
   for morph in known {
-    for rest in all_cuts(known, form.strip_prefix(morph.0) else continue) {
-      cuts.push([morph] + rest)
-    }
+    for rest in all_cuts(known, after_part(form, morph) else continue) { cuts.push([morph] + rest) }
   }
 
   cuts
 }
 
 // Returns every analysis that may be suggested for the form.
-pub fn candidates(confirmed: [Analysis], form: Str) -> List<Analysis> {
-  remembered = confirmed.filter(word => spelled(word) == form)
+pub fn candidates(examples: [Example], form: Str) -> List<Analysis> {
+  remembered = examples.filter(example => example.0 == form).map(example => example.1)
   if not remembered.is_empty() { return Set.of(remembered).keys() }
+  confirmed = examples.map(example => example.1)
   known = Set.of(confirmed.flat_map(word => word)).keys()
   all_cuts(known, form).filter(analysis => is_in_order(confirmed, analysis))
 }
 
-// The lowest rank is the best.
-pub fn rank(confirmed: [Analysis], analysis: Analysis) -> (Int, Int, Int) {
-  if confirmed.has(analysis) { return (-confirmed.count(word => word == analysis), 0, 0) }
+// The lowest rank is the best. The examples are in the notebook's order.
+pub fn rank(examples: [Example], form: Text, analysis: Analysis) -> (Int, Int, Int) {
+  if examples.find((form, analysis)) is some(first) {
+    return (-examples.count(example => example == (form, analysis)), first, 0)
+  }
+
+  confirmed = examples.map(example => example.1)
   var new_joins = 0
   for at in 1..analysis.size {
     if not were_neighbors(confirmed, (a, b) => a == analysis[at - 1] and b == analysis[at]) {

@@ -1,0 +1,167 @@
+// Types generated sessions into the real program, and compares each step with the plain models.
+import json
+import random { Rng }
+import server/scenarios { CommandResult, read_file, run_command }
+import ./analysis { Part }
+import ./model { Analysis, form_of }
+import ./notebook { Notebook }
+import ./plain { Book, Place, Refused, Request, Word, notation }
+import ./suggestions { Reading, Suggestions }
+
+const steps_per_session = 40
+
+// The words have so few letters that most can be cut into parts that others have.
+table Story | lines: [Str; 2] {
+  one       | ["a Ab ba b'a", "ab-a bá a-b ab"]
+  two       | ["ab BÁ b abab", "AB b’a a-b abb"]
+  rite      | ["bab ab a-b Ba\u{301}", "aab bb ba ab-a"]
+}
+
+const glosses: List<Text> = ["eat", "see", "PST", "PL"]
+
+// Drawing requests
+
+fn one_of<T: Copy>(edit rng: Rng, options: [T]) -> T { options[rng.below(options.size)] }
+
+fn is_rare(edit rng: Rng) -> Bool { rng.below(6) == 0 }
+
+fn place_of(word: Word) -> Place {
+  Place { text: word.text, line: word.line, word: word.number }
+}
+
+// One or two places, each of them a word, a line or a text.
+fn draw_places(edit rng: Rng, words: [Word]) -> List<Place> {
+  List.filled_by(1 + rng.below(2), _ => {
+    place = place_of(one_of(edit rng, words))
+    one_of(edit rng, [place, place, Place { ..place, word: none }, Place { text: place.text }])
+  })
+}
+
+// Cuts a form anywhere but just before a hyphen, and glosses each part.
+fn draw_analysis(edit rng: Rng, form: Str) -> Analysis {
+  var pieces = List<Text>()
+  for letter in form.chars {
+    if pieces.is_empty() or (letter != '-' and rng.below(2) == 0) { pieces.push("") }
+    pieces[pieces.size - 1].push_char(letter)
+  }
+
+  pieces.map(piece => (copy piece.trim_suffix("-"), one_of(edit rng, glosses)))
+}
+
+// Corrects or divides an entry, which is nearly always one that's in use.
+fn draw_revision(edit rng: Rng, book: Book) -> Request {
+  entries = book.examples().flat_map(example => example.1) + [("ab", "eat")]
+  entry = one_of(edit rng, entries)
+  :revise([entry], draw_analysis(edit rng, entry.0))
+}
+
+fn draw_request(edit rng: Rng, book: Book) -> Request {
+  word = one_of(edit rng, book.words)
+  match rng.below(12) {
+    0..=4 => {
+      spelling = if is_rare(edit rng) { "ba" } else { word.spelling }
+      :confirm(place_of(word), draw_analysis(edit rng, form_of(spelling)), not is_rare(edit rng))
+    }
+    5 | 6 => :accept(draw_places(edit rng, book.words))
+    7 => :reject(place_of(word))
+    8 => :withdraw(draw_places(edit rng, book.words))
+    else => draw_revision(edit rng, book)
+  }
+}
+
+fn add_request(story: Story, is_private: Bool) -> Request {
+  :add(story.name, is_private, story.lines.map(line => copy line))
+}
+
+// Typing them
+
+fn typed(place: Place) -> Text {
+  line = place.line else return place.text
+  "{place.text}:{line}{if place.word is some(word) { ".{word}" } else { "" }}"
+}
+
+fn all_typed(places: [Place]) -> Text { places.map(place => typed(place)).join(" ") }
+
+fn flag(name: Str, is_set: Bool) -> Str {
+  if is_set { name } else { "" }
+}
+
+fn command_line(request: Request) -> Text {
+  match request {
+    :add(name, is_private, _) => "add {name} - {flag("--private", is_private)}"
+    :confirm(place, analysis, may_replace) =>
+      "confirm {typed(place)} {notation(analysis)} {flag("--replace", may_replace)}"
+    :accept(places) => "accept {all_typed(places)}"
+    :reject(place) => "reject {typed(place)}"
+    :withdraw(places) => "withdraw {all_typed(places)}"
+    :revise(from, [(_, gloss)]) => "correct {notation(from)} {gloss}"
+    :revise(from, to) => "divide {notation(from)} {notation(to)}"
+  }
+}
+
+fn send(request: Request) -> CommandResult {
+  input = if request is :add(_, _, lines) { lines.join("\n") } else { "" }
+  run_command(command_line(request).replace("'", `\'`), input: input)
+}
+
+// Checking what they did
+
+fn to_analysis(parts: [Part]) -> Analysis {
+  parts.map(part => (form_of(part.spelling.trim_suffix("-")), part.gloss))
+}
+
+fn check_reading(word: Word, reading: Reading, examples: [model.Example]) {
+  form = form_of(word.spelling)
+  candidates = model.candidates(examples, form)
+  match reading {
+    :confirmed(parts) => expect word.decision == :confirmed(to_analysis(parts))
+    :unknown => expect word.decision is :rejected or (word.decision is :open and candidates == [])
+    :suggested(parts, has_rivals) => {
+      expect word.decision is :open and candidates.has(to_analysis(parts))
+      expect has_rivals == (candidates.size > 1)
+      best = model.rank(examples, form, to_analysis(parts))
+      expect candidates.all(other => best <= model.rank(examples, form, other))
+    }
+  }
+
+  if reading is :confirmed(parts) | :suggested(parts, _) {
+    expect parts.map(part => part.spelling).join("") == word.spelling
+  }
+}
+
+// Checks that the saved notebook is the model's, and tells the model what's suggested.
+fn check_saved(edit book: Book) {
+  saved = json.decode<Notebook>(read_file("glosses.json") else panic("a text has been added"))
+  expect saved.texts.map(text => (copy text.name[..], text.is_private)) == book.texts
+  expect saved.texts.sum(text => text.word_count()) == book.words.size
+
+  suggestions = Suggestions.of(saved.texts)
+  examples = book.examples()
+  for edit word in book.words {
+    actual = saved.texts[saved.find_text(word.text)].lines[word.line - 1].words[word.number - 1]
+    expect actual.spelling == word.spelling
+    expect (actual.decision is :rejected) == (word.decision is :rejected)
+    reading = suggestions.reading(actual)
+    check_reading(word, reading, examples)
+    word.suggestion = if reading is :suggested(parts, _) { to_analysis(parts) } else { none }
+  }
+}
+
+fn take_step(edit book: Book, request: Request) {
+  saved = read_file("glosses.json")
+  result = send(request)
+  book = book.after(request) catch Refused { message } {
+    expect result == CommandResult { exit_code: 1, stderr: "gloss: {message}\n" }
+    expect read_file("glosses.json") == saved
+    return
+  }
+
+  expect result.exit_code == 0 and result.stderr == ""
+  check_saved(edit book)
+}
+
+pub fn play(seed: u64) {
+  var rng = random.new(seed), book = Book {}
+  for story in Story.all { take_step(edit book, add_request(story, story is :rite)) }
+  for _ in 0..steps_per_session { take_step(edit book, draw_request(edit rng, book)) }
+}
