@@ -40,7 +40,7 @@ pub fn Word.analysis(self) -> Analysis? {
   if @decision is :confirmed(analysis) { analysis } else { none }
 }
 
-fn Word.is_in(self, places: [Place]) -> Bool {
+pub fn Word.is_in(self, places: [Place]) -> Bool {
   places.any(place => {
     place.text == @text
       and (place.line else @line) == @line
@@ -55,6 +55,8 @@ pub fn Book.examples(self) -> List<Example> {
 fn Book.position(self, place: Place) -> Size {
   @words.find_where(word => word.is_in([place])) else panic("sessions only name words that exist")
 }
+
+pub fn Book.word(self, place: Place) -> Word { @words[@position(place)] }
 
 // Returns the notebook after the request, or fails if that has to be refused.
 pub fn Book.after(self, request: Request) -> Book {
@@ -137,7 +139,7 @@ fn Book.revise(edit self, from: Analysis, to: Analysis) {
   }
 }
 
-fn Word.uses(self, entries: Analysis) -> Bool {
+pub fn Word.uses(self, entries: Analysis) -> Bool {
   @analysis() is some(analysis) and replaced(analysis, entries, []) != analysis
 }
 

@@ -6,6 +6,7 @@ import ./analysis { Part }
 import ./model { Analysis, form_of }
 import ./notebook { Notebook }
 import ./plain { Book, Place, Refused, Request, Word, notation }
+import ./replies { reply, squeezed }
 import ./suggestions { Reading, Suggestions }
 
 const steps_per_session = 40
@@ -150,7 +151,8 @@ fn check_saved(edit book: Book) {
 fn take_step(edit book: Book, request: Request) {
   saved = read_file("glosses.json")
   result = send(request)
-  book = book.after(request) catch Refused { message } {
+  was = copy book
+  book = was.after(request) catch Refused { message } {
     expect result == CommandResult { exit_code: 1, stderr: "gloss: {message}\n" }
     expect read_file("glosses.json") == saved
     return
@@ -158,6 +160,7 @@ fn take_step(edit book: Book, request: Request) {
 
   expect result.exit_code == 0 and result.stderr == ""
   check_saved(edit book)
+  expect squeezed(result.stdout) == reply(request, was, book)
 }
 
 pub fn play(seed: u64) {

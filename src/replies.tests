@@ -1,0 +1,120 @@
+// What each command has to print, worked out from the plain notebook before and after it. It calls
+// none of the program. Columns aren't lined up here, so compare with `squeezed` output.
+import ./model { Analysis }
+import ./plain { Book, Place, Request, Word, notation }
+
+pub fn squeezed(printed: Str) -> List<Text> {
+  printed.lines().map(line => line.words().list().join(" "))
+}
+
+fn counted(count: Int, noun: Str) -> Text { "{count} {noun}{if count == 1 { "" } else { "s" }}" }
+
+fn numbers(words: [Word]) -> Text { words.map(word => "{word.line}.{word.number}").join(", ") }
+
+fn title(name: Str, is_private: Bool) -> Text {
+  if is_private { "{name} (private)" } else { name }
+}
+
+fn shown(word: Word) -> Analysis? { word.analysis() else word.suggestion }
+
+fn described(word: Word) -> Text {
+  analysis = shown(word) else return "***"
+  "{if word.suggestion is none { "" } else { "?" }}{notation(analysis)}"
+}
+
+// Each word of a text, as it was and as it is.
+fn paired(was: Book, now: Book, name: Str) -> List<(Word, Word)> {
+  earlier = was.words.filter(word => word.text == name)
+  later = now.words.filter(word => word.text == name)
+  List.filled_by(later.size, at => (earlier[at], later[at]))
+}
+
+fn changed_words(was: Book, now: Book, named: [Text]) -> List<Text> {
+  var report = List<Text>()
+  for (name, is_private) in now.texts {
+    changes = paired(was, now, name)
+      .filter(((earlier, later)) => shown(earlier) is not none and shown(earlier) != shown(later))
+    if changes.is_empty() { continue }
+
+    heading = "{title(name, is_private)}: {counted(changes.size, "word")} changed"
+    if is_private and not named.has(name) {
+      lines = Set.of(changes.map(change => "{change.1.line}")).keys()
+      report.push("{heading}, in line{if lines.size == 1 { "" } else { "s" }} {lines.join(", ")}")
+      continue
+    }
+
+    report.push(heading)
+    var rows = Map<Text, List<Word>>()
+    for (earlier, later) in changes {
+      rows.get_or_insert("{described(earlier)} → {described(later)}", []).push(later)
+    }
+
+    for row, words in rows { report.push("{row} at {numbers(words)}") }
+  }
+
+  report
+}
+
+fn new_suggestions(was: Book, now: Book) -> List<Text> {
+  var counts = List<Text>()
+  for (name, is_private) in now.texts {
+    count = paired(was, now, name)
+      .count(((earlier, later)) => shown(earlier) is none and later.suggestion is not none)
+    if count > 0 { counts.push("{count} in {title(name, is_private)}") }
+  }
+
+  if counts.is_empty() { [] } else { ["New suggestions: {counts.join(", ")}."] }
+}
+
+fn report(was: Book, now: Book, places: [Place]) -> List<Text> {
+  changed_words(was, now, places.map(place => place.text)) + new_suggestions(was, now)
+}
+
+// Where the analysis that a word has just lost is still confirmed.
+fn old_analysis(was: Book, now: Book, place: Place) -> List<Text> {
+  replaced = was.word(place).analysis() else return []
+  if now.word(place).analysis() == replaced { return [] }
+  var lines = List<Text>()
+  for (name, is_private) in now.texts {
+    words = now.words.filter(word => word.text == name and word.analysis() == replaced)
+    if words.is_empty() { continue }
+    location = if is_private and name != place.text { "" } else { " at {numbers(words)}" }
+    lines.push("{title(name, is_private)}: the old analysis is still confirmed{location}")
+  }
+
+  lines
+}
+
+fn confirmation(word: Word, analysis: Analysis) -> Text {
+  "Confirmed {word.text}:{numbers([word])}: {notation(analysis)}"
+}
+
+// The request wasn't refused. Returns the lines that it prints.
+pub fn reply(request: Request, was: Book, now: Book) -> List<Text> {
+  match request {
+    :add(name, is_private, lines) => {
+      words = counted(now.words.size - was.words.size, "word")
+      ["Added {title(name, is_private)}: {counted(lines.size, "line")}, {words}."]
+    }
+    :confirm(place, analysis, _) => [confirmation(now.word(place), analysis)]
+      + report(was, now, [place])
+      + old_analysis(was, now, place)
+    :accept(places) => {
+      words = places.flat_map(place => was.words.filter(word => word.is_in([place])))
+      Set.of(words).filter_map(word => confirmation(word, try word.suggestion))
+        + report(was, now, places)
+    }
+    :reject(place) => {
+      word = now.word(place)
+      ["{word.text}:{numbers([word])} stays unknown until you confirm it or withdraw this."]
+    }
+    :withdraw(places) => {
+      count = was.words.count(word => word.is_in(places) and word.decision is not :open)
+      ["Withdrew {counted(count, "decision")}."] + report(was, now, places)
+    }
+    :revise(from, to) => {
+      words = counted(was.words.count(word => word.uses(from)), "confirmed word")
+      ["Changed {notation(from)} to {notation(to)} in {words}."] + report(was, now, [])
+    }
+  }
+}
