@@ -26,7 +26,10 @@ pub type Request =
   | accept(List<Place>)
   | reject(Place)
   | withdraw(List<Place>)
-  | revise(from: Analysis, to: Analysis)
+  | revise(from: Analysis, to: Analysis, at: List<Place>)
+  | retype(Place, spellings: List<Text>)
+  | remove(name: Text, is_forced: Bool)
+  | mark(name: Text, is_private: Bool)
 
 pub data Refused { message: Text }
 
@@ -40,12 +43,19 @@ pub fn Word.analysis(self) -> Analysis? {
   if @decision is :confirmed(analysis) { analysis } else { none }
 }
 
-pub fn Word.is_in(self, places: [Place]) -> Bool {
+fn Word.is_in(self, places: [Place]) -> Bool {
   places.any(place => {
     place.text == @text
       and (place.line else @line) == @line
       and (place.word else @number) == @number
   })
+}
+
+pub fn Word.place(self) -> Place { Place { text: @text, line: @line, word: @number } }
+
+// Each word once, in the order that the places give.
+pub fn Book.words_in(self, places: [Place]) -> List<Word> {
+  Set.of(places.flat_map(place => @words.filter(word => word.is_in([place])))).keys()
 }
 
 pub fn Book.examples(self) -> List<Example> {
@@ -67,7 +77,12 @@ pub fn Book.after(self, request: Request) -> Book {
     :accept(places) => book.accept(places)
     :reject(place) => book.reject(place)
     :withdraw(places) => book.withdraw(places)
-    :revise(from, to) => book.revise(from, to)
+    :revise(from, to, at) => book.revise(from, to, at)
+    :retype(place, spellings) => book.retype(place, spellings)
+    :remove(name, is_forced) => book.remove(name, is_forced)
+    :mark(name, is_private) => for edit text in book.texts {
+      if text.0 == name { text.1 = is_private }
+    }
   }
 
   book
@@ -127,19 +142,30 @@ fn Book.withdraw(edit self, places: [Place]) {
   }
 }
 
-fn Book.revise(edit self, from: Analysis, to: Analysis) {
-  if not @words.any(word => word.uses(from)) {
-    fail refused("no confirmed word has {notation(from)}")
+// The words that a revision is to change.
+pub fn Book.using(self, entries: Analysis, at: [Place]) -> List<Word> {
+  (if at.is_empty() { copy @words } else { @words_in(at) }).filter(word => word.uses(entries))
+}
+
+fn Book.revise(edit self, from: Analysis, to: Analysis, at: [Place]) {
+  words = @using(from, at)
+  if words.is_empty() {
+    fail refused(
+      "no confirmed word{if at.is_empty() { "" } else { " there" }} has {notation(from)}"
+    )
   }
 
-  for edit word in @words {
-    if word.analysis() is some(analysis) {
-      word.decision = :confirmed(replaced(analysis, from, to))
+  for word in words {
+    analysis = replaced(word.analysis() else continue, from, to)
+    if not spells(analysis, form_of(word.spelling)) {
+      fail refused("the new parts don't spell the word at {word.text}:{word.line}.{word.number}")
     }
+
+    @words[@position(word.place())].decision = :confirmed(analysis)
   }
 }
 
-pub fn Word.uses(self, entries: Analysis) -> Bool {
+fn Word.uses(self, entries: Analysis) -> Bool {
   @analysis() is some(analysis) and replaced(analysis, entries, []) != analysis
 }
 
@@ -150,4 +176,38 @@ fn replaced(analysis: Analysis, from: Analysis, to: Analysis) -> Analysis {
   }
 
   [analysis[0]] + replaced(analysis[1..], from, to)
+}
+
+fn Book.retype(edit self, place: Place, spellings: [Text]) {
+  var lost = @words_in([place]), front = List<Word>(), back = List<Word>()
+  start = @position(place)
+  end = start + lost.size
+  var typed =
+    spellings.map(spelling => Word { text: place.text, line: lost[0].line, number: 0, spelling })
+  while not typed.is_empty() and lost.first()?.spelling == typed[0].spelling {
+    front.push(lost.remove(0))
+    _ = typed.remove(0)
+  }
+
+  while not typed.is_empty() and lost.last()?.spelling == typed[typed.size - 1].spelling {
+    back.insert(0, lost.remove(lost.size - 1))
+    _ = typed.pop()
+  }
+
+  if lost.first_where(word => word.decision is :confirmed(_)) is some(word) {
+    fail refused("word {word.number} is confirmed. Withdraw it first, or retype one spot at a time")
+  }
+
+  var line = front + typed + back
+  for at, edit word in line { word.number = at + 1 }
+  @words = @words[..start] + line + @words[end..]
+}
+
+fn Book.remove(edit self, name: Text, is_forced: Bool) {
+  if not is_forced and @words.any(word => word.text == name and word.decision is :confirmed(_)) {
+    fail refused("{name} has confirmed words. To lose them with it, add --force")
+  }
+
+  @texts.retain(text => text.0 != name)
+  @words.retain(word => word.text != name)
 }

@@ -99,22 +99,23 @@ pub fn reply(request: Request, was: Book, now: Book) -> List<Text> {
     :confirm(place, analysis, _) => [confirmation(now.word(place), analysis)]
       + report(was, now, [place])
       + old_analysis(was, now, place)
-    :accept(places) => {
-      words = places.flat_map(place => was.words.filter(word => word.is_in([place])))
-      Set.of(words).filter_map(word => confirmation(word, try word.suggestion))
-        + report(was, now, places)
-    }
+    :accept(places) => was.words_in(places)
+        .filter_map(word => confirmation(word, try word.suggestion))
+      + report(was, now, places)
     :reject(place) => {
       word = now.word(place)
       ["{word.text}:{numbers([word])} stays unknown until you confirm it or withdraw this."]
     }
     :withdraw(places) => {
-      count = was.words.count(word => word.is_in(places) and word.decision is not :open)
+      count = was.words_in(places).count(word => word.decision is not :open)
       ["Withdrew {counted(count, "decision")}."] + report(was, now, places)
     }
-    :revise(from, to) => {
-      words = counted(was.words.count(word => word.uses(from)), "confirmed word")
-      ["Changed {notation(from)} to {notation(to)} in {words}."] + report(was, now, [])
+    :revise(from, to, at) => {
+      words = counted(was.using(from, at).size, "confirmed word")
+      ["Changed {notation(from)} to {notation(to)} in {words}."] + report(was, now, at)
     }
+    :retype(_, _) => panic("it prints what `show` does")
+    :remove(name, _) => ["Removed {name}."] + report(was, now, [])
+    :mark(name, is_private) => ["{name} is {if is_private { "private" } else { "public" }}."]
   }
 }

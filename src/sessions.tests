@@ -9,7 +9,7 @@ import ./plain { Book, Place, Refused, Request, Word, notation }
 import ./replies { reply, squeezed }
 import ./suggestions { Reading, Suggestions }
 
-const steps_per_session = 40
+const steps_per_session = 60
 
 // The words have so few letters that most can be cut into parts that others have.
 table Story | lines: [Str; 2] {
@@ -26,14 +26,10 @@ fn one_of<T: Copy>(edit rng: Rng, options: [T]) -> T { options[rng.below(options
 
 fn is_rare(edit rng: Rng) -> Bool { rng.below(6) == 0 }
 
-fn place_of(word: Word) -> Place {
-  Place { text: word.text, line: word.line, word: word.number }
-}
-
 // One or two places, each of them a word, a line or a text.
 fn draw_places(edit rng: Rng, words: [Word]) -> List<Place> {
   List.filled_by(1 + rng.below(2), _ => {
-    place = place_of(one_of(edit rng, words))
+    place = one_of(edit rng, words).place()
     one_of(edit rng, [place, place, Place { ..place, word: none }, Place { text: place.text }])
   })
 }
@@ -49,24 +45,53 @@ fn draw_analysis(edit rng: Rng, form: Str) -> Analysis {
   pieces.map(piece => (copy piece.trim_suffix("-"), one_of(edit rng, glosses)))
 }
 
-// Corrects or divides an entry, which is nearly always one that's in use.
+// Corrects or divides an entry, or joins two. They're nearly always in use, but maybe not there.
 fn draw_revision(edit rng: Rng, book: Book) -> Request {
-  entries = book.examples().flat_map(example => example.1) + [("ab", "eat")]
-  entry = one_of(edit rng, entries)
-  :revise([entry], draw_analysis(edit rng, entry.0))
+  analysis = one_of(edit rng, book.examples().map(example => example.1) + [[("ab", "eat")]])
+  at = if rng.below(2) == 0 { [] } else { draw_places(edit rng, book.words) }
+  start = rng.below(analysis.size)
+  entry = analysis[start]
+  if analysis.get(start + 1) is some(next) and rng.below(2) == 0 {
+    form = "{entry.0}{if is_rare(edit rng) { "-" } else { "" }}{next.0}"
+    return :revise([entry, next], [(form, one_of(edit rng, glosses))], at)
+  }
+
+  :revise([entry], draw_analysis(edit rng, entry.0), at)
+}
+
+// Drops, adds or changes a word or two in the word's line.
+fn draw_retyping(edit rng: Rng, book: Book, word: Word) -> Request {
+  line = Place { text: word.text, line: word.line }
+  var spellings = book.words_in([line]).map(each => each.spelling)
+  for _ in 0..1 + rng.below(2) {
+    if spellings.size > 1 and rng.below(2) == 0 { _ = spellings.remove(rng.below(spellings.size)) }
+    if rng.below(2) == 0 {
+      spellings.insert(rng.below(spellings.size + 1), one_of(edit rng, ["ab", "Ab", "b", "a-b"]))
+    }
+  }
+
+  :retype(line, spellings)
 }
 
 fn draw_request(edit rng: Rng, book: Book) -> Request {
+  // The more texts are missing, the likelier one is to be added.
+  if book.texts.size <= rng.below(Story.all.size) or rng.below(40) == 0 {
+    return add_request(one_of(edit rng, Story.all), rng.below(2) == 0)
+  }
+
   word = one_of(edit rng, book.words)
-  match rng.below(12) {
-    0..=4 => {
+  match rng.below(30) {
+    0..=9 => {
       spelling = if is_rare(edit rng) { "ba" } else { word.spelling }
-      :confirm(place_of(word), draw_analysis(edit rng, form_of(spelling)), not is_rare(edit rng))
+      :confirm(word.place(), draw_analysis(edit rng, form_of(spelling)), not is_rare(edit rng))
     }
-    5 | 6 => :accept(draw_places(edit rng, book.words))
-    7 => :reject(place_of(word))
-    8 => :withdraw(draw_places(edit rng, book.words))
-    else => draw_revision(edit rng, book)
+    10..=12 => :accept(draw_places(edit rng, book.words))
+    13 | 14 => :reject(word.place())
+    15..=17 => :withdraw(draw_places(edit rng, book.words))
+    18..=23 => draw_revision(edit rng, book)
+    24..=26 => draw_retyping(edit rng, book, word)
+    27 => :remove(word.text, rng.below(2) == 0)
+    else => :mark(word.text, rng.below(2) == 0)
   }
 }
 
@@ -83,6 +108,8 @@ fn typed(place: Place) -> Text {
 
 fn all_typed(places: [Place]) -> Text { places.map(place => typed(place)).join(" ") }
 
+fn quoted(analysis: Analysis) -> Text { notation(analysis).replace("'", `\'`) }
+
 fn flag(name: Str, is_set: Bool) -> Str {
   if is_set { name } else { "" }
 }
@@ -91,18 +118,27 @@ fn command_line(request: Request) -> Text {
   match request {
     :add(name, is_private, _) => "add {name} - {flag("--private", is_private)}"
     :confirm(place, analysis, may_replace) =>
-      "confirm {typed(place)} {notation(analysis)} {flag("--replace", may_replace)}"
+      "confirm {typed(place)} {quoted(analysis)} {flag("--replace", may_replace)}"
     :accept(places) => "accept {all_typed(places)}"
     :reject(place) => "reject {typed(place)}"
     :withdraw(places) => "withdraw {all_typed(places)}"
-    :revise(from, [(_, gloss)]) => "correct {notation(from)} {gloss}"
-    :revise(from, to) => "divide {notation(from)} {notation(to)}"
+    :revise(from, to, at) =>
+      revision_line(from, to) + at.map(place => " --at {typed(place)}").join("")
+    :retype(place, spellings) => "retype {typed(place)} --words \"{spellings.join(" ")}\""
+    :remove(name, is_forced) => "remove {name} {flag("--force", is_forced)}"
+    :mark(name, is_private) => "{if is_private { "private" } else { "public" }} {name}"
   }
 }
 
-fn send(request: Request) -> CommandResult {
+fn revision_line(from: Analysis, to: Analysis) -> Text {
+  if from.size > 1 { return "join {quoted(to)} {quoted(from)}" }
+  if to.size > 1 { return "divide {quoted(from)} {quoted(to)}" }
+  "correct {quoted(from)} {to[0].1}"
+}
+
+fn send(request: Request, options: Str = "") -> CommandResult {
   input = if request is :add(_, _, lines) { lines.join("\n") } else { "" }
-  run_command(command_line(request).replace("'", `\'`), input: input)
+  run_command("{command_line(request)} {options}", input: input)
 }
 
 // Checking what they did
@@ -150,17 +186,25 @@ fn check_saved(edit book: Book) {
 
 fn take_step(edit book: Book, request: Request) {
   saved = read_file("glosses.json")
+  dry_run = send(request, "--dry-run")
+  expect read_file("glosses.json") == saved
+
   result = send(request)
   was = copy book
   book = was.after(request) catch Refused { message } {
     expect result == CommandResult { exit_code: 1, stderr: "gloss: {message}\n" }
-    expect read_file("glosses.json") == saved
+    expect read_file("glosses.json") == saved and dry_run == result
     return
   }
 
   expect result.exit_code == 0 and result.stderr == ""
   check_saved(edit book)
-  expect squeezed(result.stdout) == reply(request, was, book)
+  expect dry_run.stdout == "{result.stdout}This was a dry run, so nothing was saved.\n"
+  if request is :retype(line, _) {
+    expect result == run_command("show {typed(line)}")
+  } else {
+    expect squeezed(result.stdout) == reply(request, was, book)
+  }
 }
 
 pub fn play(seed: u64) {
