@@ -1,6 +1,6 @@
 // What each command has to print, worked out from the plain notebook before and after it. It calls
 // none of the program. Columns aren't lined up here, so compare with `squeezed` output.
-import ./model { Analysis }
+import ./model { Analysis, form_of }
 import ./plain { Book, Place, Request, Word, notation }
 
 pub fn squeezed(printed: Str) -> List<Text> {
@@ -118,4 +118,31 @@ pub fn reply(request: Request, was: Book, now: Book) -> List<Text> {
     :remove(name, _) => ["Removed {name}."] + report(was, now, [])
     :mark(name, is_private) => ["{name} is {if is_private { "private" } else { "public" }}."]
   }
+}
+
+// The words of the text that's named, or else of every public one.
+fn listed_words(book: Book, name: Text?) -> List<Word> {
+  book.words.filter(
+    word => word.text == name or (name is none and book.texts.has((word.text, false)))
+  )
+}
+
+// The first two columns of `unknown`.
+pub fn unknown(book: Book, name: Text?) -> List<Text> {
+  forms =
+    listed_words(book, name).filter(word => shown(word) is none).map(word => form_of(word.spelling))
+  Set.of(forms)
+    .keys()
+    .map(form => (-forms.count(other => other == form), form))
+    .sorted()
+    .map(((negated, form)) => "{-negated} {form}")
+}
+
+// The first two columns of `dictionary`.
+pub fn entries(book: Book, name: Text?) -> List<Text> {
+  used = listed_words(book, name).flat_map(word => word.analysis() else [])
+  Set.of(used)
+    .keys()
+    .sorted()
+    .map(entry => "{notation([entry])} {used.count(other => other == entry)}")
 }

@@ -11,12 +11,16 @@ import ./suggestions { Reading, Suggestions }
 
 const steps_per_session = 60
 
-// The words have so few letters that most can be cut into parts that others have.
-table Story | lines: [Str; 2] {
-  one       | ["a Ab ba b'a", "ab-a bá a-b ab"]
-  two       | ["ab BÁ b abab", "AB b’a a-b abb"]
-  rite      | ["bab ab a-b Ba\u{301}", "aab bb ba ab-a"]
+// The words have so few letters that most can be cut into parts that others have. But each text
+// also has a letter of its own, in some words and in its translations, which gives away any
+// quotation.
+table Story | own_letter: Str | lines: [Str; 2] {
+  one       | "ŋ"             | ["a Ab ba b'a ŋb", "ab-a bá a-b ŋa-b ab"]
+  two       | "ɨ"             | ["ab BÁ b ɨb abab", "AB b’a a-b aɨ abb"]
+  rite      | "ʔ"             | ["bab ab ʔb a-b Ba\u{301}", "aab ʔa-b ʔab ba ab-a"]
 }
+
+fn story(name: Str) -> Story { Story.from_name(name) else panic("every text is a story") }
 
 const glosses: List<Text> = ["eat", "see", "PST", "PL"]
 
@@ -95,8 +99,8 @@ fn draw_request(edit rng: Rng, book: Book) -> Request {
   }
 }
 
-fn add_request(story: Story, is_private: Bool) -> Request {
-  :add(story.name, is_private, story.lines.map(line => copy line))
+fn add_request(text: Story, is_private: Bool) -> Request {
+  :add(text.name, is_private, text.lines.map(line => copy line))
 }
 
 // Typing them
@@ -136,9 +140,27 @@ fn revision_line(from: Analysis, to: Analysis) -> Text {
   "correct {quoted(from)} {to[0].1}"
 }
 
-fn send(request: Request, options: Str = "") -> CommandResult {
-  input = if request is :add(_, _, lines) { lines.join("\n") } else { "" }
-  run_command("{command_line(request)} {options}", input: input)
+// Runs a command, and checks that it quotes no private text that its command line doesn't name.
+fn run(book: Book, line: Str, input: Str = "") -> CommandResult {
+  result = run_command(line, input: input)
+  for (name, is_private) in book.texts {
+    letter = story(name).own_letter
+    is_named = line.words().any(word => word.cut(':').0 == name)
+    if is_private and not is_named and not line.contains(letter) {
+      expect not result.stdout.contains(letter) and not result.stderr.contains(letter)
+    }
+  }
+
+  result
+}
+
+fn send(book: Book, request: Request, options: Str = "") -> CommandResult {
+  var input = ""
+  if request is :add(name, _, lines) {
+    for line in lines { input.add("{line}\n> {story(name).own_letter}\n") }
+  }
+
+  run(book, "{command_line(request)} {options}", input)
 }
 
 // Checking what they did
@@ -186,10 +208,10 @@ fn check_saved(edit book: Book) {
 
 fn take_step(edit book: Book, request: Request) {
   saved = read_file("glosses.json")
-  dry_run = send(request, "--dry-run")
+  dry_run = send(book, request, "--dry-run")
   expect read_file("glosses.json") == saved
 
-  result = send(request)
+  result = send(book, request)
   was = copy book
   book = was.after(request) catch Refused { message } {
     expect result == CommandResult { exit_code: 1, stderr: "gloss: {message}\n" }
@@ -201,14 +223,49 @@ fn take_step(edit book: Book, request: Request) {
   check_saved(edit book)
   expect dry_run.stdout == "{result.stdout}This was a dry run, so nothing was saved.\n"
   if request is :retype(line, _) {
-    expect result == run_command("show {typed(line)}")
+    expect result == run(book, "show {typed(line)}")
   } else {
     expect squeezed(result.stdout) == reply(request, was, book)
   }
 }
 
+// The first two columns of a list, without its heading and its footnote.
+fn listed(printed: Str) -> List<Text> {
+  squeezed(printed)
+    .filter(row => row.contains(":") and not row.starts_with("Left out"))
+    .map(row => row.words().list()[..2].join(" "))
+}
+
+// Prints one of the listings, for one text or for all the public ones.
+fn look(edit rng: Rng, book: Book) {
+  if book.words.is_empty() { return }
+  word = one_of(edit rng, book.words)
+  name: Text? = if is_rare(edit rng) { word.text } else { none }
+  scope = if name is some(text) { "--text {text}" } else { "" }
+  entry = one_of(edit rng, word.analysis() else [("b", "PL")])
+  line = one_of(edit rng, [
+    "unknown {scope}",
+    "dictionary {scope}",
+    "examples {quoted([entry])} {scope}",
+    "why {typed(word.place())}",
+    "show {word.text}",
+    "texts",
+  ])
+
+  result = run(book, line)
+  expect result.exit_code == 0 and result.stderr == ""
+  if line.starts_with("unknown") { expect listed(result.stdout) == replies.unknown(book, name) }
+  if line.starts_with("dictionary") { expect listed(result.stdout) == replies.entries(book, name) }
+  for (other, is_private) in book.texts {
+    if is_private and not line.contains(other) { expect not result.stdout.contains("{other}:") }
+  }
+}
+
 pub fn play(seed: u64) {
   var rng = random.new(seed), book = Book {}
-  for story in Story.all { take_step(edit book, add_request(story, story is :rite)) }
-  for _ in 0..steps_per_session { take_step(edit book, draw_request(edit rng, book)) }
+  for text in Story.all { take_step(edit book, add_request(text, text is :rite)) }
+  for _ in 0..steps_per_session {
+    take_step(edit book, draw_request(edit rng, book))
+    look(edit rng, book)
+  }
 }
