@@ -2,6 +2,7 @@
 import ./aligned { Layout, default_width }
 import ./analysis { Entry, entries_of, notation }
 import ./changes { reporting, still_confirmed }
+import ./kept { changes_only_places, keeps_confirmed, revises_only }
 import ./listings
 import ./notebook { Notebook }
 import ./place { Address, Place }
@@ -40,6 +41,10 @@ pub fn mark(edit notebook: Notebook, name: Str, is_private: Bool) -> Text {
 }
 
 pub fn confirm(edit notebook: Notebook, place: Place, entries: [Entry], may_replace: Bool) -> Text {
+  claim changes_only_places(old notebook.texts, notebook.texts, [place])
+  claim may_replace or keeps_confirmed(old notebook.texts, notebook.texts)
+  claim place.word is not none or notebook == old notebook
+
   at = notebook.find_word(place)
   was = notebook.word(at).decision
   named = [place.text]
@@ -53,7 +58,10 @@ pub fn confirm(edit notebook: Notebook, place: Place, entries: [Entry], may_repl
 }
 
 pub fn accept(edit notebook: Notebook, places: [Place]) -> Text {
-  addresses = places.flat_map(place => notebook.find_words(place))
+  claim changes_only_places(old notebook.texts, notebook.texts, places)
+  claim keeps_confirmed(old notebook.texts, notebook.texts)
+
+  addresses = notebook.find_all_words(places)
   var accepted = List<Address>()
   report = reporting(edit notebook, names(places), (edit book) => accepted = book.accept(addresses))
   if accepted.is_empty() { fail refusal("there's no suggestion there to accept") }
@@ -68,21 +76,30 @@ fn confirmation(notebook: Notebook, at: Address) -> Text {
 }
 
 pub fn reject(edit notebook: Notebook, place: Place) -> Text {
+  claim changes_only_places(old notebook.texts, notebook.texts, [place])
+  claim keeps_confirmed(old notebook.texts, notebook.texts)
+
   at = notebook.find_word(place)
   notebook.reject(at)
   "{place.text}:{at.numbers()} stays unknown until you confirm it or withdraw this.\n"
 }
 
 pub fn withdraw(edit notebook: Notebook, places: [Place]) -> Text {
+  claim changes_only_places(old notebook.texts, notebook.texts, places)
+
   // A slip of the keyboard mustn't undo a whole text's work.
   if places.first_where(place => place.line is none) is some(whole) {
     fail refusal("name the lines or words to withdraw, as in {whole.text}:1")
   }
 
-  addresses = places.flat_map(place => notebook.find_words(place))
+  addresses = notebook.find_all_words(places)
   count = Set.of(addresses).count(at => notebook.word(at).decision is not :open)
   report = reporting(edit notebook, names(places), (edit book) => {
-    for at in addresses { book.withdraw(at) }
+    for at in addresses {
+      invariant changes_only_places(old notebook.texts, book.texts, places)
+
+      book.withdraw(at)
+    }
   })
 
   "Withdrew {count.with_noun("decision", "decisions")}.\n{report}"
@@ -90,16 +107,22 @@ pub fn withdraw(edit notebook: Notebook, places: [Place]) -> Text {
 
 // Revises the confirmed words in these places, or in every text if there are none.
 pub fn revise(edit notebook: Notebook, revision: Revision, places: [Place]) -> Text {
+  claim places.is_empty() or changes_only_places(old notebook.texts, notebook.texts, places)
+  claim revises_only(old notebook.texts, notebook.texts, revision.from)
+
   scope = if places.is_empty() {
     notebook.texts.map(text => Place { text: text.name })
   } else {
     copy places
   }
 
-  addresses = Set.of(scope.flat_map(place => notebook.find_words(place)))
+  addresses = Set.of(notebook.find_all_words(scope))
   var count = 0
   report = reporting(edit notebook, names(places), (edit book) => {
     for at in addresses {
+      invariant places.is_empty() or changes_only_places(old notebook.texts, book.texts, places)
+      invariant revises_only(old notebook.texts, book.texts, revision.from)
+
       if book.revise(at, revision) { count += 1 }
     }
   })

@@ -1,6 +1,7 @@
 // All that's saved: the texts, with the linguist's decision about each word.
 import json { Json }
 import ./analysis { Entry, entries_of, notation }
+import ./kept { changes_only_addresses, changes_only_word, is_in, keeps_confirmed, revises_only }
 import ./place { Address, Place }
 import ./refusal { refusal }
 import ./revision { Revision }
@@ -56,12 +57,31 @@ pub fn Notebook.find_lines(self, place: Place) -> (Size, List<Size>) {
 }
 
 pub fn Notebook.find_words(self, place: Place) -> List<Address> {
+  claim if succeeds {
+    every at in result { is_in(@texts, at, [place]) }
+  }
+
   (text, lines) = @find_lines(place)
   var found = List<Address>()
   for line in lines {
     for word in 0..@texts[text].lines[line].words.size {
       if place.word is none or place.word == word + 1 { found.push(Address { text, line, word }) }
     }
+  }
+
+  found
+}
+
+pub fn Notebook.find_all_words(self, places: [Place]) -> List<Address> {
+  claim if succeeds {
+    every at in result { is_in(@texts, at, places) }
+  }
+
+  var found = List<Address>()
+  for place in places {
+    invariant every at in found { is_in(@texts, at, places) }
+
+    found.append(@find_words(place))
   }
 
   found
@@ -80,6 +100,10 @@ pub fn Notebook.word(self, at: Address) -> read Word {
 }
 
 pub fn Notebook.confirm(edit self, at: Address, entries: [Entry], may_replace: Bool) {
+  claim changes_only_word(old @texts, @texts, at)
+  claim may_replace or keeps_confirmed(old @texts, @texts)
+  claim if succeeds { @word(at).is_confirmed() }
+
   edit word = @texts[at.text].lines[at.line].words[at.word]
   if word.is_confirmed() and not may_replace {
     fail refusal("{word.spelling} is already confirmed there. To change it, add --replace")
@@ -94,6 +118,7 @@ pub fn Notebook.confirm(edit self, at: Address, entries: [Entry], may_replace: B
 // made first, so none can be swayed by another that's accepted with it.
 pub fn Notebook.accept(edit self, addresses: [Address]) -> List<Address> {
   claim keeps_confirmed(old @texts, @texts)
+  claim changes_only_addresses(old @texts, @texts, addresses)
 
   suggestions = Suggestions.of(@texts)
   var accepted = List<Address>()
@@ -108,22 +133,10 @@ pub fn Notebook.accept(edit self, addresses: [Address]) -> List<Address> {
   accepted
 }
 
-// Every word that was confirmed is still in its place, and just as it was.
-spec fn keeps_confirmed(was: [Transcript], now: [Transcript]) -> Bool {
-  now.size == was.size and every t in 0..was.size {
-    now[t].lines.size == was[t].lines.size and every l in 0..was[t].lines.size {
-      now[t].lines[l].words.size == was[t].lines[l].words.size
-        and every w in 0..was[t].lines[l].words.size {
-          if was[t].lines[l].words[w].decision is :confirmed(_) {
-            now[t].lines[l].words[w] == was[t].lines[l].words[w]
-          }
-        }
-    }
-  }
-}
-
 pub fn Notebook.reject(edit self, at: Address) {
   claim keeps_confirmed(old @texts, @texts)
+  claim changes_only_word(old @texts, @texts, at)
+  claim if succeeds { @word(at).decision is :rejected }
 
   edit word = @texts[at.text].lines[at.line].words[at.word]
   if word.is_confirmed() {
@@ -134,11 +147,17 @@ pub fn Notebook.reject(edit self, at: Address) {
 }
 
 pub fn Notebook.withdraw(edit self, at: Address) {
+  claim changes_only_word(old @texts, @texts, at)
+  claim @word(at).decision is :open
+
   @texts[at.text].lines[at.line].words[at.word].withdraw()
 }
 
 // Returns true if the word is confirmed, and used the entries that are revised.
 pub fn Notebook.revise(edit self, at: Address, revision: Revision) -> Bool {
+  claim changes_only_word(old @texts, @texts, at)
+  claim revises_only(old @texts, @texts, revision.from)
+
   edit word = @texts[at.text].lines[at.line].words[at.word]
   :confirmed(parts) = word.decision else return false
   entries = revision.apply(entries_of(parts)) else return false

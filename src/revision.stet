@@ -32,6 +32,8 @@ fn check_parts(whole: Entry, parts: [Entry]) {
 
 // Returns none if the analysis doesn't use the old entries.
 pub fn Revision.apply(self, entries: [Entry]) -> List<Entry>? {
+  claim result is none or every entry in @from { entries.has(entry) }
+
   var revised = List<Entry>(), at = 0, is_used = false
   while at < entries.size {
     if entries[at..].first_items(@from.size) == @from {
