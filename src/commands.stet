@@ -2,7 +2,10 @@
 import ./aligned { Layout, default_width }
 import ./analysis { Entry, entries_of, notation }
 import ./changes { reporting, still_confirmed }
-import ./kept { changes_only_places, keeps_confirmed, revises_only }
+import ./kept {
+  changes_only_places, has_no_confirmed_word, keeps_confirmed, removes_only, retypes_only,
+  revises_only,
+}
 import ./listings
 import ./notebook { Notebook }
 import ./place { Address, Place }
@@ -11,14 +14,20 @@ import ./revision { Revision }
 import ./transcript { Transcript, printable }
 
 pub fn add(edit notebook: Notebook, text: Transcript) -> Text {
+  claim if succeeds { notebook.texts == old notebook.texts + [text] }
+
   notebook.add(text)
   lines = text.lines.size.with_noun("line", "lines")
   "Added {text.title()}: {lines}, {text.word_count().with_noun("word", "words")}.\n"
 }
 
 pub fn remove(edit notebook: Notebook, name: Str, is_forced: Bool) -> Text {
-  addresses = notebook.find_words(Place { text: name })
-  if not is_forced and addresses.any(at => notebook.word(at).is_confirmed()) {
+  claim if succeeds { removes_only(old notebook.texts, notebook.texts, name) }
+  claim if succeeds and not is_forced {
+    every text in old notebook.texts { text.name != name or has_no_confirmed_word(text) }
+  }
+
+  if not is_forced and notebook.texts[notebook.find_text(name)].has_confirmed_word() {
     fail refusal("{name} has confirmed words. To lose them with it, add --force")
   }
 
@@ -27,6 +36,8 @@ pub fn remove(edit notebook: Notebook, name: Str, is_forced: Bool) -> Text {
 }
 
 pub fn retype(edit notebook: Notebook, place: Place, utterance: Text?, translation: Text?) -> Text {
+  claim retypes_only(old notebook.texts, notebook.texts, place)
+
   notebook.retype(place, checked(utterance), checked(translation))
   listings.show(notebook, place, Layout { width: default_width, has_numbers: true })
 }

@@ -3,7 +3,7 @@
 import ./analysis { Entry }
 import ./place { Address, Place }
 import ./transcript { Line, Transcript }
-import ./word { Word }
+import ./word { Decision, Word }
 
 // The texts have the same names, marks, words, punctuation and translations.
 spec fn only_decisions_differ(was: [Transcript], now: [Transcript]) -> Bool {
@@ -99,4 +99,77 @@ spec fn covers(place: Place, name: Str, line: Int, word: Int) -> Bool {
   place.text == name
     and (place.line is none or place.line == line + 1)
     and (place.word is none or place.word == word + 1)
+}
+
+// The spelling and the analysis of each confirmed word, in order.
+pub spec fn confirmed_in(words: [Word]) -> [(Text, Decision)] {
+  words.filter(word => word.decision is :confirmed(_)).map(word => (word.spelling, word.decision))
+}
+
+pub spec fn have_same_decisions(was: [Word], now: [Word]) -> Bool {
+  now.size == was.size and every w in 0..was.size {
+    now[w].spelling == was[w].spelling and now[w].decision == was[w].decision
+  }
+}
+
+pub spec fn are_open(words: [Word]) -> Bool {
+  every w in 0..words.size { words[w].decision is :open }
+}
+
+// Two lines that agree at their starts and ends, and have no confirmed word between those.
+pub proof fn same_ends(was: [Word], now: [Word], front: Int, back: Int) {
+  require 0 <= front, 0 <= back, front + back <= was.size, front + back <= now.size
+  require have_same_decisions(was[..front], now[..front])
+  require have_same_decisions(was[was.size - back..], now[now.size - back..])
+  require every w in front..was.size - back { was[w].decision is not :confirmed(_) }
+  require are_open(now[front..now.size - back])
+  claim confirmed_in(now) == confirmed_in(was)
+
+  same_confirmed(was[..front], now[..front])
+  same_confirmed(was[was.size - back..], now[now.size - back..])
+  without_middle(was, front, was.size - back)
+  without_middle(now, front, now.size - back)
+}
+
+proof fn same_confirmed(was: [Word], now: [Word]) {
+  require have_same_decisions(was, now)
+  claim confirmed_in(now) == confirmed_in(was)
+
+  if was.size > 0 { same_confirmed(was[..was.size - 1], now[..now.size - 1]) }
+}
+
+proof fn without_middle(words: [Word], start: Int, end: Int) {
+  require 0 <= start <= end <= words.size
+  require every w in start..end { words[w].decision is not :confirmed(_) }
+  claim confirmed_in(words) == confirmed_in(words[..start]) + confirmed_in(words[end..])
+
+  prove words == words[..start] + words[start..end] + words[end..]
+  prove confirmed_in(words[start..end]) == []
+}
+
+// Only the line at this place differs, and it has just the confirmed words that it had.
+pub spec fn retypes_only(was: [Transcript], now: [Transcript], place: Place) -> Bool {
+  now.size == was.size and every t in 0..was.size {
+    now[t].name == was[t].name
+      and now[t].is_private == was[t].is_private
+      and now[t].lines.size == was[t].lines.size
+      and every l in 0..was[t].lines.size {
+        if place.text == was[t].name and place.line == l + 1 {
+          confirmed_in(now[t].lines[l].words) == confirmed_in(was[t].lines[l].words)
+        } else {
+          now[t].lines[l] == was[t].lines[l]
+        }
+      }
+  }
+}
+
+// The text of this name is gone, and the others are as they were.
+pub spec fn removes_only(was: [Transcript], now: [Transcript], name: Str) -> Bool {
+  any t in 0..was.size { was[t].name == name and now == was.without(t) }
+}
+
+pub spec fn has_no_confirmed_word(text: Transcript) -> Bool {
+  every l in 0..text.lines.size {
+    every w in 0..text.lines[l].words.size { text.lines[l].words[w].decision is not :confirmed(_) }
+  }
 }

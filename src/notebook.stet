@@ -1,7 +1,10 @@
 // All that's saved: the texts, with the linguist's decision about each word.
 import json { Json }
 import ./analysis { Entry, entries_of, notation }
-import ./kept { changes_only_addresses, changes_only_word, is_in, keeps_confirmed, revises_only }
+import ./kept {
+  changes_only_addresses, changes_only_word, is_in, keeps_confirmed, removes_only, retypes_only,
+  revises_only,
+}
 import ./place { Address, Place }
 import ./refusal { refusal }
 import ./revision { Revision }
@@ -34,7 +37,11 @@ pub fn Notebook.add(edit self, take text: Transcript) {
   @texts.push(text)
 }
 
-pub fn Notebook.remove(edit self, name: Str) { _ = @texts.remove(@find_text(name)) }
+pub fn Notebook.remove(edit self, name: Str) {
+  claim if succeeds { removes_only(old @texts, @texts, name) } else { @texts == old @texts }
+
+  _ = @texts.remove(@find_text(name))
+}
 
 pub fn Notebook.set_private(edit self, name: Str, is_private: Bool) {
   at = @find_text(name)
@@ -168,6 +175,8 @@ pub fn Notebook.revise(edit self, at: Address, revision: Revision) -> Bool {
 }
 
 pub fn Notebook.retype(edit self, place: Place, utterance: Text?, translation: Text?) {
+  claim retypes_only(old @texts, @texts, place)
+
   if place.line is none or place.word is not none {
     fail refusal("name one line, as in {place.text}:{place.line else 1}")
   }

@@ -1,6 +1,7 @@
 // A text, and how it's read from a transcript: one utterance on each line, optionally followed by
 // a line that begins with > and holds its free translation.
 import unicode
+import ./kept { are_open, confirmed_in, have_same_decisions, same_ends }
 import ./refusal { refusal }
 import ./word { Word }
 
@@ -29,6 +30,10 @@ pub fn Transcript.line_title(self, line: Size) -> Text {
 
 pub fn Transcript.word_count(self) -> Int { @lines.sum(line => line.words.size) }
 
+pub fn Transcript.has_confirmed_word(self) -> Bool {
+  @lines.any(line => line.words.any(word => word.is_confirmed()))
+}
+
 // Apostrophes and single quotes aren't here, since many orthographies use them as letters.
 fn is_punctuation(c: Char) -> Bool {
   c is '.' | ',' | ';' | ':' | '!' | '?' | '…' | '-' | '–' | '—' | '/' | '*'
@@ -42,6 +47,8 @@ pub fn Line.written(self) -> Text {
 }
 
 pub fn parse_line(utterance: Str) -> Line {
+  claim are_open(result.words)
+
   var line = Line { words: [] }
   for token in unicode.words(utterance) {
     (before, rest) = unicode.split_prefix_where(token, c => is_punctuation(c))
@@ -61,11 +68,27 @@ pub fn parse_line(utterance: Str) -> Line {
 // Replaces the line's words. Those that are the same at its start and its end keep their decisions,
 // and none of the rest may be confirmed.
 pub fn Line.retype(edit self, utterance: Str) {
+  claim confirmed_in(@words) == confirmed_in(old @words)
+  claim @translation == old @translation
+
   var line = Line { ..parse_line(utterance), translation: @translation }
   shorter = min(@words.size, line.words.size)
+  spec size = line.words.size
   var front = 0, back = 0
-  while front < shorter and line.words[front].inherit(@words[front]) { front += 1 }
+  while front < shorter and line.words[front].inherit(@words[front]) {
+    invariant 0 <= front <= shorter and line.words.size == size and are_open(line.words[front..])
+    invariant have_same_decisions(@words[..front], line.words[..front])
+
+    front += 1
+  }
+
   while front + back < shorter {
+    invariant 0 <= back <= shorter - front
+      and line.words.size == size
+      and are_open(line.words[front..size - back])
+    invariant have_same_decisions(@words[..front], line.words[..front])
+    invariant have_same_decisions(@words[@words.size - back..], line.words[size - back..])
+
     if not line.words[line.words.size - 1 - back].inherit(@words[@words.size - 1 - back]) { break }
     back += 1
   }
@@ -76,6 +99,7 @@ pub fn Line.retype(edit self, utterance: Str) {
     }
   }
 
+  proof same_ends(@words, line.words, front, back)
   self = line
 }
 
