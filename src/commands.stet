@@ -3,8 +3,8 @@ import ./aligned { Layout, default_width }
 import ./analysis { Entry, entries_of, notation }
 import ./changes { reporting, still_confirmed }
 import ./kept {
-  changes_only_places, has_no_confirmed_word, keeps_confirmed, removes_only, retypes_only,
-  revises_only,
+  changes_only_places, has_no_confirmed_word, keeps_confirmed, marks_only, removes_only,
+  retypes_only, revises_only,
 }
 import ./listings
 import ./notebook { Notebook }
@@ -47,6 +47,10 @@ fn checked(typed: Text?) -> Text? {
 }
 
 pub fn mark(edit notebook: Notebook, name: Str, is_private: Bool) -> Text {
+  claim if succeeds {
+    marks_only(old notebook.texts, notebook.texts, name, is_private)
+  }
+
   notebook.set_private(name, is_private)
   "{name} is {if is_private { "private" } else { "public" }}.\n"
 }

@@ -173,3 +173,21 @@ pub spec fn has_no_confirmed_word(text: Transcript) -> Bool {
     every w in 0..text.lines[l].words.size { text.lines[l].words[w].decision is not :confirmed(_) }
   }
 }
+
+// If a text of this name was private and is still there, it's still private.
+pub spec fn stays_private(was: [Transcript], now: [Transcript], name: Str) -> Bool {
+  every earlier in was {
+    every later in now {
+      if earlier.name == name and later.name == name and earlier.is_private { later.is_private }
+    }
+  }
+}
+
+// The texts of this name have this mark, and nothing else differs.
+pub spec fn marks_only(was: [Transcript], now: [Transcript], name: Str, is_private: Bool) -> Bool {
+  now.size == was.size and every t in 0..was.size {
+    now[t].name == was[t].name
+      and now[t].lines == was[t].lines
+      and now[t].is_private == if was[t].name == name { is_private } else { was[t].is_private }
+  }
+}

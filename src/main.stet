@@ -7,6 +7,7 @@ import ./analysis { Entry, parse_entry, parse_gloss }
 import ./commands
 import ./dictionary
 import ./excerpts { Excerpts }
+import ./kept { stays_private }
 import ./listings
 import ./place { Place, parse_place }
 import ./refusal { Refusal, refusal }
@@ -90,6 +91,13 @@ Options is cli.Cli { notebook as "--notebook FILE", command as "COMMAND" }
 
 // Returns what to print.
 fn run(options: Options) -> Text {
+  // Only `public` takes the private mark off a text, and only off the one that it names.
+  claim before store.encode(now) {
+    last store.decode_or_start returned was and every text in was.texts {
+      options.command == :public(text.name) or stays_private(was.texts, now.texts, text.name)
+    }
+  }
+
   store = Store { path: options.notebook?.path() else "glosses.json", is_dry_run: options.dry_run }
   match options.command {
     :add(name, file, add) => {

@@ -2,8 +2,8 @@
 import json { Json }
 import ./analysis { Entry, entries_of, notation }
 import ./kept {
-  changes_only_addresses, changes_only_word, is_in, keeps_confirmed, removes_only, retypes_only,
-  revises_only,
+  changes_only_addresses, changes_only_word, is_in, keeps_confirmed, marks_only, removes_only,
+  retypes_only, revises_only,
 }
 import ./place { Address, Place }
 import ./refusal { refusal }
@@ -44,6 +44,8 @@ pub fn Notebook.remove(edit self, name: Str) {
 }
 
 pub fn Notebook.set_private(edit self, name: Str, is_private: Bool) {
+  claim if succeeds { marks_only(old @texts, @texts, name, is_private) }
+
   at = @find_text(name)
   @texts[at].is_private = is_private
 }

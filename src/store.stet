@@ -27,12 +27,19 @@ pub fn Store.update<E>(
 
   var report = ""
   io.update(@path, contents => {
-    var notebook = if contents is some(saved) { decode(saved) } else { start(may_create) }
+    var notebook = decode_or_start(contents, may_create)
     report = apply(edit notebook)
-    json.encode(notebook).into_bytes()
+    encode(notebook)
   })
 
   report
+}
+
+fn encode(notebook: Notebook) -> List<u8> { json.encode(notebook).into_bytes() }
+
+// The claims on `run` compare what this returns with what `encode` is given.
+fn decode_or_start(contents: [u8]?, may_create: Bool) -> Notebook {
+  if contents is some(saved) { decode(saved) } else { start(may_create) }
 }
 
 fn decode(saved: [u8]) -> Notebook {
