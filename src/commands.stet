@@ -3,8 +3,8 @@ import ./aligned { Layout, default_width }
 import ./analysis { Entry, entries_of, notation }
 import ./changes { reporting, still_confirmed }
 import ./kept {
-  changes_only_places, has_no_confirmed_word, keeps_confirmed, marks_only, removes_only,
-  retypes_only, revises_only,
+  changes_only_places, confirms_nothing, has_no_confirmed_word, keeps_confirmed, marks_only,
+  removes_only, retypes_only, revises_only,
 }
 import ./listings
 import ./notebook { Notebook }
@@ -93,6 +93,7 @@ fn confirmation(notebook: Notebook, at: Address) -> Text {
 pub fn reject(edit notebook: Notebook, place: Place) -> Text {
   claim changes_only_places(old notebook.texts, notebook.texts, [place])
   claim keeps_confirmed(old notebook.texts, notebook.texts)
+  claim confirms_nothing(old notebook.texts, notebook.texts)
 
   at = notebook.find_word(place)
   notebook.reject(at)
@@ -101,6 +102,7 @@ pub fn reject(edit notebook: Notebook, place: Place) -> Text {
 
 pub fn withdraw(edit notebook: Notebook, places: [Place]) -> Text {
   claim changes_only_places(old notebook.texts, notebook.texts, places)
+  claim confirms_nothing(old notebook.texts, notebook.texts)
 
   // A slip of the keyboard mustn't undo a whole text's work.
   if places.first_where(place => place.line is none) is some(whole) {
@@ -112,6 +114,7 @@ pub fn withdraw(edit notebook: Notebook, places: [Place]) -> Text {
   report = reporting(edit notebook, names(places), (edit book) => {
     for at in addresses {
       invariant changes_only_places(old notebook.texts, book.texts, places)
+      invariant confirms_nothing(old notebook.texts, book.texts)
 
       book.withdraw(at)
     }

@@ -75,6 +75,10 @@ pub spec fn keeps_confirmed(was: [Transcript], now: [Transcript]) -> Bool {
   }
 }
 
+pub spec fn confirms_nothing(was: [Transcript], now: [Transcript]) -> Bool {
+  changes_only(was, now, (t, l, w) => now[t].lines[l].words[w].decision is not :confirmed(_))
+}
+
 // Each word that changes was confirmed with these entries among its parts, and is still confirmed.
 pub spec fn revises_only(was: [Transcript], now: [Transcript], entries: [Entry]) -> Bool {
   changes_only(was, now, (t, l, w) => {

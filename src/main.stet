@@ -1,4 +1,6 @@
 // The command line: reads the arguments and files, and prints what the other modules work out.
+part permitted
+
 import cli
 import io
 import system
@@ -91,6 +93,11 @@ Options is cli.Cli { notebook as "--notebook FILE", command as "COMMAND" }
 
 // Returns what to print.
 fn run(options: Options) -> Text {
+  // A command saves no change that its command line doesn't ask for.
+  claim before store.encode(now) {
+    last store.decode_or_start returned was and may_save(options.command, was.texts, now.texts)
+  }
+
   // Only `public` takes the private mark off a text, and only off the one that it names.
   claim before store.encode(now) {
     last store.decode_or_start returned was and every text in was.texts {

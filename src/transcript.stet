@@ -110,6 +110,10 @@ pub fn printable(typed: Str) -> Text? {
 }
 
 pub fn parse_lines(source: Str) -> List<Line> {
+  claim if succeeds {
+    every line in result { are_open(line.words) }
+  }
+
   var lines = List<Line>()
   for index, typed in source.trim_prefix("\u{feff}").lines() {
     text = printable(typed) else fail refusal("line {index + 1} has a control character in it")
