@@ -81,6 +81,8 @@ pub spec fn confirms_nothing(was: [Transcript], now: [Transcript]) -> Bool {
 
 // Each word that changes was confirmed with these entries among its parts, and is still confirmed.
 pub spec fn revises_only(was: [Transcript], now: [Transcript], entries: [Entry]) -> Bool {
+  opaque
+
   changes_only(was, now, (t, l, w) => {
     has_entries(was[t].lines[l].words[w], entries)
       and now[t].lines[l].words[w].decision is :confirmed(_)

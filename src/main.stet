@@ -105,6 +105,19 @@ fn run(options: Options) -> Text {
     }
   }
 
+  // Whatever decides which private texts to quote is only told of those that the command line
+  // names.
+  claim before Transcript.may_be_quoted(_, named) {
+    every name in named { names_text(options.command, name) }
+  }
+
+  claim before Excerpts.select(_, wanted) {
+    if wanted is some(name) { names_text(options.command, name) }
+  }
+
+  claim before listings.show(_, place, _) { names_text(options.command, place.text) }
+  claim before dictionary.why(_, place) { names_text(options.command, place.text) }
+
   store = Store { path: options.notebook?.path() else "glosses.json", is_dry_run: options.dry_run }
   match options.command {
     :add(name, file, add) => {

@@ -39,3 +39,22 @@ spec fn may_save(command: Command, was: [Transcript], now: [Transcript]) -> Bool
 spec fn changes_only_there(was: [Transcript], now: [Transcript], typed: [Text]) -> Bool {
   parse_places(typed) returns places and kept.changes_only_places(was, now, places)
 }
+
+spec fn names_text(command: Command, name: Str) -> Bool {
+  match command {
+    :show(typed, _) | :confirm(typed, _, _) | :reject(typed) | :why(typed) | :retype(typed, _) =>
+      is_in_text(typed, name)
+    :accept(places) | :withdraw(places) => any typed in places { is_in_text(typed, name) }
+    :correct(_, _, scope) | :divide(_, _, scope) | :join(_, _, scope) => any typed in scope.at {
+      is_in_text(typed, name)
+    }
+    :unknown(scope) => scope.text == name
+    :dictionary(scope) => scope.text == name
+    :examples(_, scope) => scope.text == name
+    // These have no need to quote any text.
+    :add(_, _, _) | :texts | :remove(_, _) | :private(_) | :public(_) => false
+  }
+}
+
+// A place begins with its text's name.
+spec fn is_in_text(typed: Str, name: Str) -> Bool { typed.cut(':').0 == name.bytes }

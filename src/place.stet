@@ -10,6 +10,8 @@ pub data Address { text: Size, line: Size, word: Size }
 pub fn Address.numbers(self) -> Text { "{@line + 1}.{@word + 1}" }
 
 pub fn parse_place(typed: Str) -> Place {
+  claim if succeeds { result.text == typed.cut(':').0 }
+
   (text, rest) = typed.cut(':')
   (line, word) = (rest else return Place { text }).cut('.')
   Place {

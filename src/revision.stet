@@ -7,15 +7,21 @@ pub type Revision { pub readonly from: List<Entry>, pub readonly to: List<Entry>
   where not from.is_empty()
 
 pub fn Revision.correct(entry: Entry, gloss: Gloss) -> Revision {
+  claim result.from == [entry]
+
   Revision { from: [entry], to: [Entry { ..entry, gloss }] }
 }
 
 pub fn Revision.divide(whole: Entry, parts: [Entry]) -> Revision {
+  claim if succeeds { result.from == [whole] and result.to == parts }
+
   check_parts(whole, parts)
   Revision { from: [whole], to: parts }
 }
 
 pub fn Revision.join(whole: Entry, parts: [Entry]) -> Revision {
+  claim if succeeds { result.from == parts and result.to == [whole] }
+
   check_parts(whole, parts)
   Revision { from: parts, to: [whole] }
 }
