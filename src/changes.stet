@@ -1,6 +1,6 @@
 // Finds the words that a change affects, by comparing how every word reads before and after it.
 import unicode
-import ./analysis { Part, entries_of, notation }
+import ./analysis { Entry, Part, entries_of, notation }
 import ./notebook { Notebook }
 import ./place { Address }
 import ./suggestions { Reading, Suggestions }
@@ -93,22 +93,60 @@ fn describe(reading: Reading) -> Text {
 
 // After one word's analysis has been replaced, says where the old analysis is still confirmed.
 pub fn still_confirmed(notebook: Notebook, replaced: [Part], named: [Text]) -> Text {
+  // Every text that has the old analysis is mentioned, even if it's private.
+  claim every text in notebook.texts {
+    if has_analysis(text, entries_of(replaced)) { result.contains(text.title()) }
+  }
+
   entries = entries_of(replaced)
   var report = ""
   for t, text in notebook.texts {
-    var places = List<Text>()
-    for l, line in text.lines {
-      for w, word in line.words {
-        if word.decision is :confirmed(parts) and entries_of(parts) == entries {
-          places.push(Address { text: t, line: l, word: w }.numbers())
-        }
-      }
+    invariant every earlier in notebook.texts[..t] {
+      if has_analysis(earlier, entries) { report.contains(earlier.title()) }
     }
 
-    if places.is_empty() { continue }
-    location = if text.may_be_quoted(named) { " at {places.join(", ")}" } else { "" }
-    report.add("{text.title()}: the old analysis is still confirmed{location}\n")
+    places = confirmed_as(text, t, entries)
+    if not places.is_empty() { report.add(old_analysis_notice(text, places, named)) }
   }
 
   report
+}
+
+spec fn has_analysis(text: Transcript, entries: [Entry]) -> Bool {
+  any line in text.lines {
+    any word in line.words {
+      word.decision is :confirmed(parts) and entries_of(parts) == entries
+    }
+  }
+}
+
+// `t` is the text's index in the notebook.
+fn confirmed_as(text: Transcript, t: Size, entries: [Entry]) -> List<Address> {
+  claim if has_analysis(text, entries) { not result.is_empty() }
+
+  var places = List<Address>()
+  for l, line in text.lines {
+    for w, word in line.words {
+      if word.decision is :confirmed(parts) and entries_of(parts) == entries {
+        places.push(Address { text: t, line: l, word: w })
+      }
+    }
+  }
+
+  places
+}
+
+fn old_analysis_notice(text: Transcript, places: [Address], named: [Text]) -> Text {
+  claim result.starts_with(text.title())
+  claim if text.is_private and not named.has(text.name) {
+    result == "{text.name} (private): the old analysis is still confirmed\n"
+  }
+
+  location = if text.may_be_quoted(named) {
+    " at {places.map(at => at.numbers()).join(", ")}"
+  } else {
+    ""
+  }
+
+  "{text.title()}: the old analysis is still confirmed{location}\n"
 }
