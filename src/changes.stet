@@ -4,9 +4,17 @@ import ./analysis { Entry, Part, entries_of, notation }
 import ./notebook { Notebook }
 import ./place { Address }
 import ./suggestions { Reading, Suggestions }
-import ./transcript { Transcript }
+import ./transcript { Line, Transcript }
+import ./word { Word }
 
 type Change { at: Address, was: Reading, now: Reading }
+
+// A notebook, with the suggestions that follow from it.
+pub type Snapshot { notebook: read Notebook, suggestions: Suggestions }
+
+pub fn Snapshot.of(notebook: Notebook) -> Snapshot {
+  Snapshot { notebook, suggestions: Suggestions.of(notebook.texts) }
+}
 
 // Makes a change, and returns a report of the texts that it affects. It may remove a whole text,
 // but not add or move words. A private text's words are only given if it's among those `named`.
@@ -15,36 +23,106 @@ pub fn reporting<E>(
   named: [Text],
   change: fn(edit Notebook) fails E,
 ) -> Text {
-  before = Map.of(notebook.texts, text => (text.name, text.lines))
-  suggested_before = Suggestions.of(notebook.texts)
-  change(edit notebook)
-  suggested_now = Suggestions.of(notebook.texts)
+  claim if succeeds {
+    tells_of_affected(result, Snapshot.of(old notebook), Snapshot.of(notebook))
+  }
 
-  var report = "", newly_suggested = List<Text>()
-  for t, text in notebook.texts {
-    earlier = before[text.name]
-    var changes = List<Change>(), new_count = 0
-    for l, line in text.lines {
-      for w, word in line.words {
-        was = suggested_before.reading(earlier[l].words[w])
-        now = suggested_now.reading(word)
-        if was is :unknown {
-          if now is :suggested(_, _) { new_count += 1 }
-        } else if parts_of(was) != parts_of(now) {
-          changes.push(Change { at: Address { text: t, line: l, word: w }, was, now })
-        }
+  original = copy notebook
+  before = Snapshot.of(original)
+  change(edit notebook)
+  report_between(before, Snapshot.of(notebook), named)
+}
+
+// The report has the title of each text in which a word no longer reads as it did.
+pub spec fn tells_of_affected(report: [u8], before: Snapshot, after: Snapshot) -> Bool {
+  every text in after.notebook.texts {
+    if is_affected(text, before, after) { report.contains(text.title()) }
+  }
+}
+
+spec fn is_affected(text: Transcript, before: Snapshot, after: Snapshot) -> Bool {
+  any earlier in before.notebook.texts {
+    earlier.name == text.name and lines_differ(earlier.lines, text.lines, before, after)
+  }
+}
+
+spec fn lines_differ(was: [Line], now: [Line], before: Snapshot, after: Snapshot) -> Bool {
+  any l in 0..min(was.size, now.size) { words_differ(was[l].words, now[l].words, before, after) }
+}
+
+spec fn words_differ(was: [Word], now: [Word], before: Snapshot, after: Snapshot) -> Bool {
+  any w in 0..min(was.size, now.size) {
+    differs(before.suggestions.reading(was[w]), after.suggestions.reading(now[w]))
+  }
+}
+
+// The word has gained a suggestion, or the analysis that it showed has changed or gone.
+spec fn differs(was: Reading, now: Reading) -> Bool {
+  match was {
+    :unknown => now is :suggested(_, _)
+    :confirmed(parts) | :suggested(parts, _) => match now {
+      :unknown => parts.size > 0
+      :confirmed(others) | :suggested(others, _) => others != parts
+    }
+  }
+}
+
+fn report_between(before: Snapshot, after: Snapshot, named: [Text]) -> Text {
+  claim tells_of_affected(result, before, after)
+
+  var report = "", newly_suggested = ""
+  for t, text in after.notebook.texts {
+    invariant every done in after.notebook.texts[..t] {
+      if is_affected(done, before, after) {
+        report.contains(done.title()) or newly_suggested.contains(done.title())
       }
     }
 
+    (changes, new_count) = compare(t, before, after)
     if not changes.is_empty() { report.add(text_report(text, changes, named)) }
-    if new_count > 0 { newly_suggested.push("{new_count} in {text.title()}") }
+    if new_count > 0 {
+      if not newly_suggested.is_empty() { newly_suggested.add(", ") }
+      newly_suggested.add("{new_count} in {text.title()}")
+    }
   }
 
-  if not newly_suggested.is_empty() {
-    report.add("New suggestions: {newly_suggested.join(", ")}.\n")
-  }
-
+  if not newly_suggested.is_empty() { report.add("New suggestions: {newly_suggested}.\n") }
   report
+}
+
+// Returns the changed words of the text at index `t`, and how many others have gained a suggestion.
+fn compare(t: Size, before: Snapshot, after: Snapshot) -> (List<Change>, Int) {
+  claim if is_affected(after.notebook.texts[t], before, after) { result.0.size + result.1 > 0 }
+
+  text = after.notebook.texts[t]
+  earlier = before.notebook.texts.first_where(other => other.name == text.name)
+    else panic("the change adds no text")
+
+  var changes = List<Change>(), new_count = 0
+  for l, line in text.lines {
+    invariant new_count >= 0
+    invariant changes.size + new_count > 0
+      or not lines_differ(earlier.lines, text.lines[..l], before, after)
+
+    for w, word in line.words {
+      invariant new_count >= 0
+      invariant changes.size + new_count > 0
+        or not lines_differ(earlier.lines, text.lines[..l], before, after)
+      invariant changes.size + new_count > 0
+        or l >= earlier.lines.size
+        or not words_differ(earlier.lines[l].words, line.words[..w], before, after)
+
+      was = before.suggestions.reading(earlier.lines[l].words[w])
+      now = after.suggestions.reading(word)
+      if was is :unknown {
+        if now is :suggested(_, _) { new_count += 1 }
+      } else if parts_of(was) != parts_of(now) {
+        changes.push(Change { at: Address { text: t, line: l, word: w }, was, now })
+      }
+    }
+  }
+
+  (changes, new_count)
 }
 
 fn parts_of(reading: Reading) -> [Part] {
@@ -55,6 +133,8 @@ fn parts_of(reading: Reading) -> [Part] {
 }
 
 fn text_report(text: Transcript, changes: [Change], named: [Text]) -> Text {
+  claim result.starts_with(text.title())
+
   // All that's told of a private text is its name, and the lines that the changes are in.
   claim if text.is_private and not named.has(text.name) {
     result == private_report(text.name, changes.map(change => change.at.line))
@@ -93,23 +173,25 @@ fn describe(reading: Reading) -> Text {
 
 // After one word's analysis has been replaced, says where the old analysis is still confirmed.
 pub fn still_confirmed(notebook: Notebook, replaced: [Part], named: [Text]) -> Text {
-  // Every text that has the old analysis is mentioned, even if it's private.
-  claim every text in notebook.texts {
-    if has_analysis(text, entries_of(replaced)) { result.contains(text.title()) }
-  }
+  claim tells_of_analysis(result, notebook.texts, entries_of(replaced))
 
   entries = entries_of(replaced)
   var report = ""
   for t, text in notebook.texts {
-    invariant every earlier in notebook.texts[..t] {
-      if has_analysis(earlier, entries) { report.contains(earlier.title()) }
-    }
+    invariant tells_of_analysis(report, notebook.texts[..t], entries)
 
     places = confirmed_as(text, t, entries)
     if not places.is_empty() { report.add(old_analysis_notice(text, places, named)) }
   }
 
   report
+}
+
+// The report has the title of each text in which this analysis is confirmed, even a private one.
+pub spec fn tells_of_analysis(report: [u8], texts: [Transcript], entries: [Entry]) -> Bool {
+  every text in texts {
+    if has_analysis(text, entries) { report.contains(text.title()) }
+  }
 }
 
 spec fn has_analysis(text: Transcript, entries: [Entry]) -> Bool {

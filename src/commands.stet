@@ -1,7 +1,7 @@
 // The commands that change the notebook. Each returns what to tell the linguist.
 import ./aligned { Layout, default_width }
 import ./analysis { Entry, entries_of, notation }
-import ./changes { reporting, still_confirmed }
+import ./changes { Snapshot, reporting, still_confirmed, tells_of_affected, tells_of_analysis }
 import ./kept {
   changes_only_places, confirms_nothing, has_no_confirmed_word, keeps_confirmed, marks_only,
   removes_only, retypes_only, revises_only,
@@ -25,6 +25,10 @@ pub fn remove(edit notebook: Notebook, name: Str, is_forced: Bool) -> Text {
   claim if succeeds { removes_only(old notebook.texts, notebook.texts, name) }
   claim if succeeds and not is_forced {
     every text in old notebook.texts { text.name != name or has_no_confirmed_word(text) }
+  }
+
+  claim if succeeds {
+    tells_of_affected(result, Snapshot.of(old notebook), Snapshot.of(notebook))
   }
 
   if not is_forced and notebook.texts[notebook.find_text(name)].has_confirmed_word() {
@@ -59,6 +63,16 @@ pub fn confirm(edit notebook: Notebook, place: Place, entries: [Entry], may_repl
   claim changes_only_places(old notebook.texts, notebook.texts, [place])
   claim may_replace or keeps_confirmed(old notebook.texts, notebook.texts)
   claim place.word is not none or notebook == old notebook
+  claim if succeeds {
+    tells_of_affected(result, Snapshot.of(old notebook), Snapshot.of(notebook))
+  }
+
+  claim if succeeds
+      and (old notebook).find_word(place) returns at
+      and (old notebook).word(at).decision is :confirmed(parts)
+      and entries_of(parts) != entries {
+    tells_of_analysis(result, notebook.texts, entries_of(parts))
+  }
 
   at = notebook.find_word(place)
   was = notebook.word(at).decision
@@ -75,6 +89,9 @@ pub fn confirm(edit notebook: Notebook, place: Place, entries: [Entry], may_repl
 pub fn accept(edit notebook: Notebook, places: [Place]) -> Text {
   claim changes_only_places(old notebook.texts, notebook.texts, places)
   claim keeps_confirmed(old notebook.texts, notebook.texts)
+  claim if succeeds {
+    tells_of_affected(result, Snapshot.of(old notebook), Snapshot.of(notebook))
+  }
 
   addresses = notebook.find_all_words(places)
   var accepted = List<Address>()
@@ -103,6 +120,9 @@ pub fn reject(edit notebook: Notebook, place: Place) -> Text {
 pub fn withdraw(edit notebook: Notebook, places: [Place]) -> Text {
   claim changes_only_places(old notebook.texts, notebook.texts, places)
   claim confirms_nothing(old notebook.texts, notebook.texts)
+  claim if succeeds {
+    tells_of_affected(result, Snapshot.of(old notebook), Snapshot.of(notebook))
+  }
 
   // A slip of the keyboard mustn't undo a whole text's work.
   if places.first_where(place => place.line is none) is some(whole) {
@@ -127,6 +147,9 @@ pub fn withdraw(edit notebook: Notebook, places: [Place]) -> Text {
 pub fn revise(edit notebook: Notebook, revision: Revision, places: [Place]) -> Text {
   claim places.is_empty() or changes_only_places(old notebook.texts, notebook.texts, places)
   claim revises_only(old notebook.texts, notebook.texts, revision.from)
+  claim if succeeds {
+    tells_of_affected(result, Snapshot.of(old notebook), Snapshot.of(notebook))
+  }
 
   scope = if places.is_empty() {
     notebook.texts.map(text => Place { text: text.name })
