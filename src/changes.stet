@@ -1,6 +1,7 @@
 // Finds the words that a change affects, by comparing how every word reads before and after it.
 import unicode
 import ./analysis { Entry, Part, entries_of, notation }
+import ./evidence { has_analysis }
 import ./notebook { Notebook }
 import ./place { Address }
 import ./suggestions { Reading, Suggestions }
@@ -191,14 +192,6 @@ pub fn still_confirmed(notebook: Notebook, replaced: [Part], named: [Text]) -> T
 pub spec fn tells_of_analysis(report: [u8], texts: [Transcript], entries: [Entry]) -> Bool {
   every text in texts {
     if has_analysis(text, entries) { report.contains(text.title()) }
-  }
-}
-
-spec fn has_analysis(text: Transcript, entries: [Entry]) -> Bool {
-  any line in text.lines {
-    any word in line.words {
-      word.decision is :confirmed(parts) and entries_of(parts) == entries
-    }
   }
 }
 

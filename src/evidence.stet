@@ -13,11 +13,40 @@ pub type Evidence {
   grammar: Grammar,
 }
 
+// Some word of the text is confirmed with just these entries.
+pub spec fn has_analysis(text: Transcript, entries: [Entry]) -> Bool {
+  any line in text.lines {
+    any word in line.words {
+      word.decision is :confirmed(parts) and entries_of(parts) == entries
+    }
+  }
+}
+
+spec fn are_all_confirmed(analyses: Map<Text, Map<List<Entry>, Int>>, texts: [Transcript]) -> Bool {
+  every _, counts in analyses {
+    every entries, _ in counts {
+      any text in texts { has_analysis(text, entries) }
+    }
+  }
+}
+
 pub fn Evidence.of(texts: [Transcript]) -> Evidence {
+  // Nothing is remembered, or learned from, but an analysis that a word is confirmed with.
+  claim are_all_confirmed(result.analyses, texts)
+  claim before Grammar.learn(_, entries, _) {
+    any text in texts { has_analysis(text, entries) }
+  }
+
   var analyses = Map<Text, Map<List<Entry>, Int>>()
   for text in texts {
+    invariant are_all_confirmed(analyses, texts)
+
     for line in text.lines {
+      invariant are_all_confirmed(analyses, texts)
+
       for word in line.words {
+        invariant are_all_confirmed(analyses, texts)
+
         if word.decision is :confirmed(parts) {
           analyses.get_or_insert(form_of(word.spelling), Map()).increment(entries_of(parts))
         }
