@@ -35,7 +35,12 @@ pub fn Store.update<E>(
   report
 }
 
-fn encode(notebook: Notebook) -> List<u8> { json.encode(notebook).into_bytes() }
+fn encode(notebook: Notebook) -> List<u8> {
+  // What's saved reads back just as it was.
+  claim decode(result) == notebook
+
+  json.encode(notebook).into_bytes()
+}
 
 // The claims on `run` compare what this returns with what `encode` is given.
 fn decode_or_start(contents: [u8]?, may_create: Bool) -> Notebook {
