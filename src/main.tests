@@ -74,6 +74,23 @@ test "a notebook that was edited to have two texts of one name is refused" with 
   })
 }
 
+test "a notebook with a damaged private text is refused, and isn't quoted" with scenarios {
+  with_analyses(() => {
+    (sound, damaged) = each(
+      (`"is_private":true,`, ""),
+      (`"Tambaran","gloss"`, `"Tambaron","gloss"`),
+      (`"spirit"`, `"spirit Tambaran"`),
+      (`"spelling":"mambu"`, `"mambu":""`),
+      (`"mambu"`, "mambu"),
+    )
+    saved = read_file("glosses.json") else panic("it was just saved")
+    write_file("glosses.json", saved.replace(sound, damaged))
+    message = refused("unknown")
+    expect message.starts_with("the notebook can't be read")
+    expect not ["Tambar", "spirit", "mambu"].any(word => message.contains(word))
+  })
+}
+
 test "a damaged notebook is never saved over" (position: u16) with scenarios {
   with_texts(() => {
     saved = read_file("glosses.json") else panic("it was just saved")
@@ -359,7 +376,10 @@ test "a line can be retyped, but not at the cost of a confirmed word" with scena
       """
     expect gloss("retype garden:1 --translation 'He digs.'").ends_with("make    ***\n  ‘He digs.’")
     expect refused("retype garden:1 --words 'Em i wakim gaden'").starts_with("word 3 is confirmed")
-    expect refused("retype garden --words Em") == "name one line, as in garden:1"
+    expect refused("retype {each("garden", "garden:1.2")} --words Em")
+      == "name one line, as in garden:1"
+    expect refused("retype garden:1 {each("--words", "--translation")} 'a\nb'")
+      == "a line can't have a control character in it"
   })
 }
 
@@ -371,6 +391,43 @@ test "removing a text takes its evidence with it" with scenarios {
     expect gloss("remove rite --force")
       == "Removed rite.\nhouse: 1 word changed\n  ?wokim=make  →  ***  at 1.1"
     expect gloss("remove house") == "Removed house."
+  })
+}
+
+// The private text has kukim, which can be put together in two ways from the public text's parts.
+fn with_rival_parts(scene: fn()) {
+  with_no_notebook(() => {
+    _ = gloss("add garden -", "wokim kuk\nlukim\nlukim")
+    _ = gloss("add rite - --private", "kukim\nTambaran kukim, kukim.")
+    _ = gloss("add house -", "wokim")
+    _ = gloss("confirm garden:1.1 wok=work im=TR")
+    _ = gloss("confirm garden:1.2 kuk=cook")
+    _ = gloss("confirm garden:2.1 luk=see im=OBJ")
+    scene()
+  })
+}
+
+test "accepting or removing elsewhere gives only counts and lines of a private text"
+    with scenarios {
+  with_rival_parts(() => {
+    hidden = "rite (private): 3 words changed, in lines 1, 2"
+    expect gloss("accept garden:3") == "Confirmed garden:3.1: luk=see im=OBJ\n{hidden}"
+    expect gloss("remove garden --force")
+      == "Removed garden.\n{hidden}\nhouse: 1 word changed\n  ?wok=work im=TR  →  ***  at 1.1"
+  })
+}
+
+test "a replaced analysis that still stands in a private text is mentioned" with scenarios {
+  with_undivided_entry(() => {
+    expect gloss("confirm garden:1.2 wokim=build --replace").lines().last()
+      == "rite (private): the old analysis is still confirmed"
+  })
+}
+
+test "a private text stays private when it's retyped" with scenarios {
+  with_texts(() => {
+    _ = gloss("retype rite:1 {each("--words 'Tambaran i wokim mambu.'", "--translation Flutes.")}")
+    expect gloss("unknown").ends_with("Left out: 1 private text.")
   })
 }
 
