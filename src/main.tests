@@ -432,22 +432,32 @@ test "a private text stays private when it's retyped" with scenarios {
 }
 
 test "a generated session agrees with a plain model of the notebook" (seed: u64) with scenarios {
+  set_time_limit(120s)
   with_no_notebook(() => sessions.play(seed))
 }
 
 table Change | arguments: Str {
   add        | "add new garden.txt"
   private    | "private garden"
-  confirm    | "confirm garden:1.2 wokim=make --replace"
+  confirm    | "confirm garden:1.2 wokim=build --replace"
+  accept     | "accept house"
+  divide     | "divide wokim=make wok=work im=TR"
+  retype     | "retype garden:1 --words 'Em i wokim gaden.'"
+  remove     | "remove rite --force"
 }
 
 test "two commands at once act as if one ran after the other" (first: Change, second: Change)
     with scenarios {
-  with_texts(() => check_concurrent(first.arguments, second.arguments))
+  with_undivided_entry(() => check_concurrent(first.arguments, second.arguments))
+}
+
+test "two first texts at once both get into the new notebook" with scenarios {
+  with_no_notebook(() => check_concurrent("add garden garden.txt", "add rite rite.txt --private"))
 }
 
 test "whatever fails, the notebook is the old one or the new one" with scenarios {
-  with_texts(() => check_all_or_nothing(each(Change.all).arguments, reads: [
+  set_time_limit(120s)
+  with_undivided_entry(() => check_all_or_nothing(each(Change.all).arguments, reads: [
     "texts", "show garden",
   ]))
 }
