@@ -257,7 +257,9 @@ fn look(edit rng: Rng, book: Book) {
   if line.starts_with("unknown") { expect listed(result.stdout) == replies.unknown(book, name) }
   if line.starts_with("dictionary") { expect listed(result.stdout) == replies.entries(book, name) }
   for (other, is_private) in book.texts {
-    if is_private and not line.contains(other) { expect not result.stdout.contains("{other}:") }
+    if is_private and line != "texts" and not line.contains(other) {
+      expect not result.stdout.contains(other)
+    }
   }
 }
 
