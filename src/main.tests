@@ -350,6 +350,13 @@ test "an entry is corrected everywhere, or in some places to give it a second me
   })
 }
 
+test "a word that --at names twice is revised once" with scenarios {
+  with_undivided_entry(() => {
+    expect gloss("correct wokim=make make --at garden --at garden:1.2")
+      == "Changed wokim=make to wokim=make in 1 confirmed word."
+  })
+}
+
 test "a revision that would misspell any word changes none" with scenarios {
   with_undivided_entry(() => {
     expect refused("divide wokim=make wok=work em=TR")
