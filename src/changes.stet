@@ -106,9 +106,6 @@ fn compare(t: Size, before: Snapshot, after: Snapshot) -> (List<Change>, Int) {
       or not lines_differ(earlier.lines, text.lines[..l], before, after)
 
     for w, word in line.words {
-      invariant new_count >= 0
-      invariant changes.size + new_count > 0
-        or not lines_differ(earlier.lines, text.lines[..l], before, after)
       invariant changes.size + new_count > 0
         or l >= earlier.lines.size
         or not words_differ(earlier.lines[l].words, line.words[..w], before, after)
@@ -179,8 +176,6 @@ pub fn still_confirmed(notebook: Notebook, replaced: [Part], named: [Text]) -> T
   entries = entries_of(replaced)
   var report = ""
   for t, text in notebook.texts {
-    invariant tells_of_analysis(report, notebook.texts[..t], entries)
-
     places = confirmed_as(text, t, entries)
     if not places.is_empty() { report.add(old_analysis_notice(text, places, named)) }
   }

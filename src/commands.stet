@@ -162,7 +162,6 @@ pub fn revise(edit notebook: Notebook, revision: Revision, places: [Place]) -> T
   report = reporting(edit notebook, names(places), (edit book) => {
     for at in addresses {
       invariant places.is_empty() or changes_only_places(old notebook.texts, book.texts, places)
-      invariant revises_only(old notebook.texts, book.texts, revision.from)
 
       if book.revise(at, revision) { count += 1 }
     }

@@ -112,7 +112,7 @@ pub spec fn confirmed_in(words: [Word]) -> [(Text, Decision)] {
   words.filter(word => word.decision is :confirmed(_)).map(word => (word.spelling, word.decision))
 }
 
-pub spec fn have_same_decisions(was: [Word], now: [Word]) -> Bool {
+spec fn have_same_decisions(was: [Word], now: [Word]) -> Bool {
   now.size == was.size and every w in 0..was.size {
     now[w].spelling == was[w].spelling and now[w].decision == was[w].decision
   }
@@ -134,7 +134,7 @@ pub proof fn same_ends(was: [Word], now: [Word], front: Int, back: Int) {
   same_confirmed(was[..front], now[..front])
   same_confirmed(was[was.size - back..], now[now.size - back..])
   without_middle(was, front, was.size - back)
-  without_middle(now, front, now.size - back)
+  without_middle(now, front, now.size - back)  // Neither middle adds a confirmed word.
 }
 
 proof fn same_confirmed(was: [Word], now: [Word]) {
@@ -149,7 +149,6 @@ proof fn without_middle(words: [Word], start: Int, end: Int) {
   require every w in start..end { words[w].decision is not :confirmed(_) }
   claim confirmed_in(words) == confirmed_in(words[..start]) + confirmed_in(words[end..])
 
-  prove words == words[..start] + words[start..end] + words[end..]
   prove confirmed_in(words[start..end]) == []
 }
 

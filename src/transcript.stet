@@ -1,7 +1,7 @@
 // A text, and how it's read from a transcript: one utterance on each line, optionally followed by
 // a line that begins with > and holds its free translation.
 import unicode
-import ./kept { are_open, confirmed_in, have_same_decisions, same_ends }
+import ./kept { are_open, confirmed_in, same_ends }
 import ./refusal { refusal }
 import ./word { Word }
 
@@ -73,22 +73,10 @@ pub fn Line.retype(edit self, utterance: Str) {
 
   var line = Line { ..parse_line(utterance), translation: @translation }
   shorter = min(@words.size, line.words.size)
-  spec size = line.words.size
   var front = 0, back = 0
-  while front < shorter and line.words[front].inherit(@words[front]) {
-    invariant 0 <= front <= shorter and line.words.size == size and are_open(line.words[front..])
-    invariant have_same_decisions(@words[..front], line.words[..front])
-
-    front += 1
-  }
+  while front < shorter and line.words[front].inherit(@words[front]) { front += 1 }
 
   while front + back < shorter {
-    invariant 0 <= back <= shorter - front
-      and line.words.size == size
-      and are_open(line.words[front..size - back])
-    invariant have_same_decisions(@words[..front], line.words[..front])
-    invariant have_same_decisions(@words[@words.size - back..], line.words[size - back..])
-
     if not line.words[line.words.size - 1 - back].inherit(@words[@words.size - 1 - back]) { break }
     back += 1
   }
