@@ -1,4 +1,4 @@
-// Terms for the claims about what a change has to leave alone. Each compares the texts as they were
+// Terms for the claims about what a change has to leave alone. Most compare the texts as they were
 // with the texts as they are now. None of this is run.
 import ./analysis { Entry }
 import ./place { Address, Place }

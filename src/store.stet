@@ -44,6 +44,9 @@ fn encode(notebook: Notebook) -> List<u8> {
 
 // The claims on `run` compare what this returns with what `encode` is given.
 fn decode_or_start(contents: [u8]?, may_create: Bool) -> Notebook {
+  // A notebook that's there is never swapped for an empty one.
+  claim if succeeds and contents is some(saved) { result == decode(saved) }
+
   if contents is some(saved) { decode(saved) } else { start(may_create) }
 }
 
