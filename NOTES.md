@@ -8,15 +8,21 @@
 - **Does changing a dictionary entry change the confirmed words that use it?** Yes. It's the
   linguist's own decision and not a suggestion, so those words follow it, and each is reported.
 - **Is an entry "divided" into smaller parts, or into two meanings?** Both can be done.
+- **Is a text affected if a word there keeps its analysis, and only its mark changes?** It isn't
+  reported, as when a second meaning turns `?` into `??`. `show` prints the new mark.
+- **Should a letter with two small forms match its capital in both?** Greek `ς` doesn't match `Σ`.
+  Making it match would print such entries with `σ` at the end.
 
 ## Rules that must always hold
 1. The parts of a word always join back into the word exactly as I transcribed it.
 2. A suggestion never replaces an analysis that I confirmed.
 3. A suggestion is never evidence, for itself or for another, until I accept it.
-4. A text that speakers marked private is never quoted, unless I ask for that text by name.
+4. A text that speakers marked private is never quoted, unless I ask for that text by name. Only
+   `public` takes that mark off.
 5. When an entry or an analysis changes, I'm told of every text that's affected, and no suggestion
    is left out of date.
 6. A crash, a refused command or two commands at once never lose work that was saved.
+7. A command changes only the words, lines or texts that I asked it to.
 
 ## Other rules
 - Words are split at spaces. Punctuation at a word's edge is printed but isn't analyzed. That
