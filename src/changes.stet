@@ -24,6 +24,7 @@ pub fn reporting<E>(
   named: [Text],
   change: fn(edit Notebook) fails E,
 ) -> Text {
+  claim before Transcript.may_be_quoted(_, given) { given == named }
   claim if succeeds {
     tells_of_affected(result, Snapshot.of(old notebook), Snapshot.of(notebook))
   }
@@ -69,6 +70,7 @@ spec fn differs(was: Reading, now: Reading) -> Bool {
 }
 
 fn report_between(before: Snapshot, after: Snapshot, named: [Text]) -> Text {
+  claim before Transcript.may_be_quoted(_, given) { given == named }
   claim tells_of_affected(result, before, after)
 
   var report = "", newly_suggested = ""
@@ -171,6 +173,7 @@ fn describe(reading: Reading) -> Text {
 
 // After one word's analysis has been replaced, says where the old analysis is still confirmed.
 pub fn still_confirmed(notebook: Notebook, replaced: [Part], named: [Text]) -> Text {
+  claim before Transcript.may_be_quoted(_, given) { given == named }
   claim tells_of_analysis(result, notebook.texts, entries_of(replaced))
 
   entries = entries_of(replaced)

@@ -62,7 +62,7 @@ pub fn mark(edit notebook: Notebook, name: Str, is_private: Bool) -> Text {
 pub fn confirm(edit notebook: Notebook, place: Place, entries: [Entry], may_replace: Bool) -> Text {
   claim changes_only_places(old notebook.texts, notebook.texts, [place])
   claim may_replace or keeps_confirmed(old notebook.texts, notebook.texts)
-  claim place.word is not none or notebook == old notebook
+  claim place.word is not none or (fails and notebook == old notebook)
   claim if succeeds {
     tells_of_affected(result, Snapshot.of(old notebook), Snapshot.of(notebook))
   }
@@ -100,7 +100,13 @@ pub fn accept(edit notebook: Notebook, places: [Place]) -> Text {
   accepted.map(at => confirmation(notebook, at)).join("") + report
 }
 
-fn names(places: [Place]) -> List<Text> { places.map(place => place.text) }
+fn names(places: [Place]) -> List<Text> {
+  claim every name in result {
+    any place in places { place.text == name }
+  }
+
+  places.map(place => place.text)
+}
 
 fn confirmation(notebook: Notebook, at: Address) -> Text {
   :confirmed(parts) = notebook.word(at).decision else panic("the word was just confirmed")

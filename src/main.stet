@@ -6,6 +6,7 @@ import io
 import system
 import ./aligned { Layout, default_width }
 import ./analysis { Entry, parse_entry, parse_gloss }
+import ./changes
 import ./commands
 import ./dictionary
 import ./excerpts { Excerpts }
@@ -107,10 +108,14 @@ fn run(options: Options) -> Text {
 
   // Whatever decides which private texts to quote is only told of those that the command line
   // names.
-  claim before Transcript.may_be_quoted(_, named) {
-    every name in named { names_text(options.command, name) }
-  }
-
+  claim never uses Transcript.may_be_quoted except [
+    changes.reporting,
+    changes.still_confirmed,
+    Excerpts.of,
+  ]
+  claim before changes.reporting(_, named, _) { names_all(options.command, named) }
+  claim before changes.still_confirmed(_, _, named) { names_all(options.command, named) }
+  claim before Excerpts.of(_, named) { names_all(options.command, named) }
   claim before Excerpts.select(_, wanted) {
     if wanted is some(name) { names_text(options.command, name) }
   }
@@ -176,7 +181,15 @@ fn read_transcript(path: Path?) -> List<Line> {
   parse_lines(source.utf8() else fail refusal("the transcript isn't UTF-8"))
 }
 
-fn parse_places(typed: [Text]) -> List<Place> { typed.map(place => parse_place(place)) }
+fn parse_places(typed: [Text]) -> List<Place> {
+  claim if succeeds {
+    every place in result {
+      any each in typed { is_in_text(each, place.text) }
+    }
+  }
+
+  typed.map(place => parse_place(place))
+}
 
 fn parse_entries(typed: [Text]) -> List<Entry> { typed.map(entry => parse_entry(entry)) }
 

@@ -56,5 +56,9 @@ spec fn names_text(command: Command, name: Str) -> Bool {
   }
 }
 
+spec fn names_all(command: Command, names: [Text]) -> Bool {
+  every name in names { names_text(command, name) }
+}
+
 // A place begins with its text's name.
 spec fn is_in_text(typed: Str, name: Str) -> Bool { typed.cut(':').0 == name.bytes }
