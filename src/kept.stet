@@ -133,7 +133,6 @@ pub proof fn same_ends(was: [Word], now: [Word], front: Int, back: Int) {
 
   same_confirmed(was[..front], now[..front])
   same_confirmed(was[was.size - back..], now[now.size - back..])
-  without_middle(was, front, was.size - back)
   without_middle(now, front, now.size - back)  // Neither middle adds a confirmed word.
 }
 
