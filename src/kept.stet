@@ -133,7 +133,8 @@ pub proof fn same_ends(was: [Word], now: [Word], front: Int, back: Int) {
 
   same_confirmed(was[..front], now[..front])
   same_confirmed(was[was.size - back..], now[now.size - back..])
-  without_middle(now, front, now.size - back)  // Neither middle adds a confirmed word.
+  without_middle(was, front, was.size - back)  // No confirmed word is lost from the middle,
+  without_middle(now, front, now.size - back)  // and none is added there.
 }
 
 proof fn same_confirmed(was: [Word], now: [Word]) {

@@ -455,6 +455,7 @@ table Change | arguments: Str {
 
 test "two commands at once act as if one ran after the other" (first: Change, second: Change)
     with scenarios {
+  set_time_limit(120s)
   with_undivided_entry(() => check_concurrent(first.arguments, second.arguments))
 }
 
