@@ -350,6 +350,17 @@ test "an entry is corrected everywhere, or in some places to give it a second me
   })
 }
 
+test "a second meaning is reported wherever it puts a suggestion in doubt" with scenarios {
+  with_undivided_entry(() => {
+    expect gloss("correct wokim=make carve --at rite")
+      .ends_with("house: 1 word changed\n  ?wokim=make  →  ??wokim=make  at 1.1")
+    expect gloss("correct wokim=make build")
+      .ends_with("house: 1 word changed\n  ??wokim=make  →  ??wokim=build  at 1.1")
+    expect gloss("remove rite --force")
+      .ends_with("house: 1 word changed\n  ??wokim=build  →  ?wokim=build  at 1.1")
+  })
+}
+
 test "a word that --at names twice is revised once" with scenarios {
   with_undivided_entry(() => {
     expect gloss("correct wokim=make make --at garden --at garden:1.2")
