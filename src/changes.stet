@@ -58,14 +58,14 @@ spec fn words_differ(was: [Word], now: [Word], before: Snapshot, after: Snapshot
   }
 }
 
-// The word has gained a suggestion, or the analysis that it showed has changed or gone.
+// Any difference counts, but for the linguist's own act of confirming an unknown word, or of
+// confirming or withdrawing an analysis that the word goes on showing.
 spec fn differs(was: Reading, now: Reading) -> Bool {
-  match was {
-    :unknown => now is :suggested(_, _)
-    :confirmed(parts) | :suggested(parts, _) => match now {
-      :unknown => parts.size > 0
-      :confirmed(others) | :suggested(others, _) => others != parts
-    }
+  match (was, now) {
+    (:unknown, :confirmed(_)) => false
+    (:confirmed(parts), :suggested(others, _)) | (:suggested(parts, _), :confirmed(others)) =>
+      others != parts
+    else => now != was
   }
 }
 

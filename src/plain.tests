@@ -15,6 +15,7 @@ pub data Word {
   spelling: Text,
   decision: Decision = :open,
   suggestion: Analysis? = none,
+  has_rivals: Bool = false,
 }
 
 // Each text's name and whether it's private, and all their words in order.

@@ -19,7 +19,15 @@ fn shown(word: Word) -> Analysis? { word.analysis() else word.suggestion }
 
 fn described(word: Word) -> Text {
   analysis = shown(word) else return "***"
-  "{if word.suggestion is none { "" } else { "?" }}{notation(analysis)}"
+  mark = if word.suggestion is none { "" } else if word.has_rivals { "??" } else { "?" }
+  "{mark}{notation(analysis)}"
+}
+
+// Accepting or withdrawing a word isn't news in itself.
+fn has_changed(earlier: Word, later: Word) -> Bool {
+  if shown(earlier) is none { return false }
+  if earlier.decision != later.decision { return shown(earlier) != shown(later) }
+  described(earlier) != described(later)
 }
 
 // Each word of a text, as it was and as it is.
@@ -32,8 +40,7 @@ fn paired(was: Book, now: Book, name: Str) -> List<(Word, Word)> {
 fn changed_words(was: Book, now: Book, named: [Text]) -> List<Text> {
   var report = List<Text>()
   for (name, is_private) in now.texts {
-    changes = paired(was, now, name)
-      .filter(((earlier, later)) => shown(earlier) is not none and shown(earlier) != shown(later))
+    changes = paired(was, now, name).filter(((earlier, later)) => has_changed(earlier, later))
     if changes.is_empty() { continue }
 
     heading = "{title(name, is_private)}: {counted(changes.size, "word")} changed"

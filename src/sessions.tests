@@ -203,6 +203,7 @@ fn check_saved(edit book: Book) {
     reading = suggestions.reading(actual)
     check_reading(word, reading, examples)
     word.suggestion = if reading is :suggested(parts, _) { to_analysis(parts) } else { none }
+    word.has_rivals = reading is :suggested(_, true)
   }
 }
 
