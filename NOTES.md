@@ -8,8 +8,6 @@
 - **Does changing a dictionary entry change the confirmed words that use it?** Yes. It's the
   linguist's own decision and not a suggestion, so those words follow it, and each is reported.
 - **Is an entry "divided" into smaller parts, or into two meanings?** Both can be done.
-- **Is a text affected if a word there keeps its analysis, and only its mark changes?** It isn't
-  reported, as when a second meaning turns `?` into `??`. `show` prints the new mark.
 - **Should a letter with two small forms match its capital in both?** Greek `ς` doesn't match `Σ`.
   Making it match would print such entries with `σ` at the end.
 
@@ -41,6 +39,8 @@
   is suggested. `why` lists at most five analyses that were put together from parts.
 - An unknown form is a whole word with no analysis and no suggestion, or one whose suggestion was
   rejected. Forms that are equally common are listed by code point. Private texts aren't counted.
+- A word counts as changed if its suggestion gains its first rival or loses its last, so that its
+  mark goes between `?` and `??`. Accepting or withdrawing the analysis that it shows doesn't count.
 - `accept` on a line or a text takes every suggestion there, even those marked `??`.
 - Changing a confirmed word takes `confirm --replace`, and removing a text that has any takes
   `--force`. `withdraw` takes lines or words, and never a whole text.

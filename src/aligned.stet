@@ -10,7 +10,6 @@ pub data Layout { width: Size, has_numbers: Bool }
 pub const default_width = 80
 const indent = "  "
 const gap = "  "
-const unknown_mark = "***"
 
 // From the top: the word's number, the word, its parts and their glosses.
 type Column = [Text; 4]
@@ -31,9 +30,8 @@ pub fn line_block(line: Line, suggestions: Suggestions, layout: Layout) -> Text 
 
 fn analysis_cells(word: Word, reading: Reading) -> (Text, Text) {
   match reading {
-    :confirmed(parts) => part_cells(word, parts, "")
-    :suggested(parts, has_rivals) => part_cells(word, parts, if has_rivals { "??" } else { "?" })
-    :unknown => (word.spelling, unknown_mark)
+    :confirmed(parts) | :suggested(parts, _) => part_cells(word, parts, reading.mark())
+    :unknown => (word.spelling, reading.mark())
   }
 }
 

@@ -116,7 +116,7 @@ fn compare(t: Size, before: Snapshot, after: Snapshot) -> (List<Change>, Int) {
       now = after.suggestions.reading(word)
       if was is :unknown {
         if now is :suggested(_, _) { new_count += 1 }
-      } else if parts_of(was) != parts_of(now) {
+      } else if was != now and not is_only_decided(was, now) {
         changes.push(Change { at: Address { text: t, line: l, word: w }, was, now })
       }
     }
@@ -125,11 +125,10 @@ fn compare(t: Size, before: Snapshot, after: Snapshot) -> (List<Change>, Int) {
   (changes, new_count)
 }
 
-fn parts_of(reading: Reading) -> [Part] {
-  match reading {
-    :confirmed(parts) | :suggested(parts, _) => parts
-    :unknown => []
-  }
+// The word was accepted or withdrawn, and shows the same analysis as before.
+fn is_only_decided(was: Reading, now: Reading) -> Bool {
+  if was is :confirmed(parts) { return now is :suggested(others, _) and others == parts }
+  was is :suggested(parts, _) and now == :confirmed(parts)
 }
 
 fn text_report(text: Transcript, changes: [Change], named: [Text]) -> Text {
@@ -165,9 +164,8 @@ fn private_report(name: Str, lines: [Size]) -> Text {
 
 fn describe(reading: Reading) -> Text {
   match reading {
-    :confirmed(parts) => notation(entries_of(parts))
-    :suggested(parts, _) => "?{notation(entries_of(parts))}"
-    :unknown => "***"
+    :confirmed(parts) | :suggested(parts, _) => "{reading.mark()}{notation(entries_of(parts))}"
+    :unknown => reading.mark()
   }
 }
 

@@ -288,7 +288,7 @@ test "changing an analysis reports the texts that it affects, and what's left as
         wokim=make  →  wok=work im=TR  at 1.2
       rite (private): 1 word changed, in line 1
       house: 2 words changed
-        ?wokim=make  →  ?wok=work im=TR  at 2.2, 2.4
+        ?wokim=make  →  ??wok=work im=TR  at 2.2, 2.4
       house: the old analysis is still confirmed at 1.1
       """
     expect gloss("withdraw garden:1 house:1") == """
@@ -297,8 +297,8 @@ test "changing an analysis reports the texts that it affects, and what's left as
         wok=work im=TR  →  ***  at 1.2
       rite (private): 1 word changed, in line 1
       house: 3 words changed
-        wokim=make       →  ***  at 1.1
-        ?wok=work im=TR  →  ***  at 2.2, 2.4
+        wokim=make        →  ***  at 1.1
+        ??wok=work im=TR  →  ***  at 2.2, 2.4
       """
   })
 }
@@ -345,6 +345,8 @@ test "an entry is corrected everywhere, or in some places to give it a second me
       Changed wokim=build to wokim=carve in 1 confirmed word.
       rite (private): 1 word changed
         wokim=build  →  wokim=carve  at 1.2
+      house: 1 word changed
+        ?wokim=build  →  ??wokim=build  at 1.1
       """
     expect gloss("show house").contains(" ??build")
   })

@@ -7,6 +7,15 @@ import ./word { Word }
 
 pub type Reading = unknown | suggested(parts: List<Part>, has_rivals: Bool) | confirmed(List<Part>)
 
+// What's printed before a word's glosses, or in their place.
+pub fn Reading.mark(self) -> Str {
+  match self {
+    :confirmed(_) => ""
+    :suggested(_, has_rivals) => if has_rivals { "??" } else { "?" }
+    :unknown => "***"
+  }
+}
+
 // The candidates for the form of each word that's still open.
 pub type Suggestions { by_form: Map<Text, List<Candidate>> }
 
