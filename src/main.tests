@@ -157,6 +157,14 @@ test "a word is suggested as it was most often confirmed, with ?? if it has had 
   })
 }
 
+test "a word is recognized after a word processor has curled its first apostrophe" with scenarios {
+  with_texts(() => {
+    _ = gloss("add new -", "'ana ‘ana")
+    _ = gloss(`confirm new:1.1 "'ana=eat"`)
+    expect gloss("show new --plain").lines()[2..] == ["  'ana  ‘ana", "  eat   ?eat"]
+  })
+}
+
 test "a suggestion goes when the analysis behind it is withdrawn" with scenarios {
   with_texts(() => {
     _ = gloss("confirm garden:1.1 em=3SG")
