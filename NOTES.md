@@ -27,8 +27,8 @@
   includes `:` and `?`, so write length as `ː` and a final glottal stop as `ʔ` or `'`.
 - Apostrophes and single quotes are letters, so quote speech with double quotes.
 - Matching ignores capitals, whether an accent was typed as a separate character, and whether an
-  apostrophe is curled. Accents and tone marks do tell words apart, and can't be parted from their
-  letter. Glosses are compared exactly.
+  apostrophe is curled, either way. The ʻokina `ʻ` is a letter of its own. Accents and tone marks do
+  tell words apart, and can't be parted from their letter. Glosses are compared exactly.
 - A transcribed hyphen is part of the word's spelling. If it falls between two parts, it stays with
   the first. Such a word is printed with `+` between its parts, as in `wara-+wara`.
 - A gloss has no spaces, `-`, `+` or `=`, and doesn't begin with `?` or `*`.

@@ -10,9 +10,10 @@ pub fn letter_forms(spelling: Str) -> List<Text> {
 pub fn letter_form(letter: Str) -> Text {
   if letter.is_ascii() { return letter.lower_ascii() }
 
-  // Word processors curl the apostrophe that stands for a glottal stop.
-  if letter == "’" or letter == "ʼ" { return "'" }
-  unicode.nfc(unicode.lower_simple(unicode.nfd(letter)))
+  // Word processors curl the apostrophe that stands for a glottal stop: one way at the start of a
+  // word, and the other way after that.
+  straight = letter.replace("‘", "'").replace("’", "'").replace("ʼ", "'")
+  unicode.nfc(unicode.lower_simple(unicode.nfd(straight)))
 }
 
 // A hyphen at either end only marks a boundary, so it's no part of the form.
