@@ -24,3 +24,9 @@ test "a long line wraps between words, and a transcribed hyphen is kept apart fr
 
 expect line_block(parse_line("..."), Suggestions.of([]), Layout { width: 80, has_numbers: false })
   == "  ...\n"
+
+test "a long translation wraps too" {
+  line = Line { ..parse_line("Em go."), translation: "She went down to the river." }
+  expect line_block(line, Suggestions.of([]), Layout { width: 16, has_numbers: false }).lines()[3..]
+    == ["  ‘She went down", "  to the river.’"]
+}
