@@ -30,3 +30,26 @@ test "a long translation wraps too" {
   expect line_block(line, Suggestions.of([]), Layout { width: 16, has_numbers: false }).lines()[3..]
     == ["  ‘She went down", "  to the river.’"]
 }
+
+type Length = Int where 1 <= it <= 6
+type Width = Int where 12 <= it <= 40
+
+// Each word is ŋ or é repeated, so that its width isn't its size.
+fn phrase(letter: Str, lengths: [Length]) -> Text {
+  lengths.map(length => letter.repeat(length)).join(" ")
+}
+
+test "if each word fits the width then every row does, and no word is lost" (
+  words: List<Length>,
+  translation: List<Length>,
+  width: Width,
+  has_numbers: Bool,
+) {
+  line = Line { ..parse_line(phrase("ŋ", words)), translation: phrase("e\u{301}", translation) }
+  block = line_block(line, Suggestions.of([]), Layout { width, has_numbers })
+  expect block.lines().all(row => unicode.display_width(row) <= width)
+
+  printed = block.replace("‘", "").replace("’", "").words().list()
+  expect printed.filter(word => word.starts_with("e")).join(" ") == line.translation
+  expect printed.count(word => word.starts_with("ŋ")) == 2 * words.size
+}
