@@ -1,5 +1,6 @@
 // Prints a line with each word's parts and glosses lined up beneath it.
 import unicode
+import unicode/wrapping
 import ./analysis { Part }
 import ./suggestions { Reading, Suggestions }
 import ./transcript { Line }
@@ -24,8 +25,14 @@ pub fn line_block(line: Line, suggestions: Suggestions, layout: Layout) -> Text 
   }
 
   var block = wrapped(columns, layout.width).map(row => stacked(row)).join("\n")
-  if not line.translation.is_empty() { block.add("{indent}‘{line.translation}’\n") }
+  if not line.translation.is_empty() { block.add(translation_rows(line.translation, layout.width)) }
   block
+}
+
+fn translation_rows(translation: Str, width: Size) -> Text {
+  room = F64(width - indent.size)
+  rows = wrapping.at_spaces("‘{translation}’", room, word => F64(unicode.display_width(word)))
+  rows.map(row => "{indent}{row}\n").join("")
 }
 
 fn analysis_cells(word: Word, reading: Reading) -> (Text, Text) {
