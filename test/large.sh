@@ -55,3 +55,7 @@ expect '^Removed t0' remove t0 --force
 python3 -c 'print("na" * 100000)' > long.txt
 expect '1 word' add long long.txt
 expect '\*\*\*' show long
+
+# It doesn't widen every other row of a list.
+expect 'long:1.1' unknown
+test "$(wc -c < out)" -lt 2000000 || { echo "unknown printed $(wc -c < out) bytes"; exit 1; }
