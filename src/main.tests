@@ -459,6 +459,19 @@ test "a private text stays private when it's retyped" with scenarios {
   })
 }
 
+test "a long name, word or gloss adds no padding to a list's other rows" with scenarios {
+  with_no_notebook(() => {
+    long = "x".repeat(300)
+    _ = gloss("add garden -", "wokim kukim {long}im na {long}")
+    _ = gloss("add {long} -", "em {long}a")
+    _ = gloss("confirm garden:1.1 wok=work im=TR")
+    _ = gloss("confirm garden:1.2 kuk={long} im=TR")
+    _ = gloss("confirm garden:1.3 {long}=long im=TR")
+    listed = gloss(each("texts", "unknown", "dictionary", "why garden:1.2", "correct im=TR OBJ"))
+    expect listed.contains(long) and not listed.contains(" ".repeat(40))
+  })
+}
+
 test "a generated session agrees with a plain model of the notebook" (seed: u64) with scenarios {
   set_time_limit(120s)
   with_no_notebook(() => sessions.play(seed))
