@@ -41,6 +41,7 @@
   rejected. Forms that are equally common are listed by code point. Private texts aren't counted.
 - A word counts as changed if its suggestion gains its first rival or loses its last, so that its
   mark goes between `?` and `??`. Accepting or withdrawing the analysis that it shows doesn't count.
+- In a list, a row with a name, form or entry that's over 80 columns wide isn't lined up with the rest.
 - `accept` on a line or a text takes every suggestion there, even those marked `??`.
 - Changing a confirmed word takes `confirm --replace`, and removing a text that has any takes
   `--force`. `withdraw` takes lines or words, and never a whole text.

@@ -1,6 +1,6 @@
 // Finds the words that a change affects, by comparing how every word reads before and after it.
-import unicode
 import ./analysis { Entry, Part, entries_of, notation }
+import ./columns { lined_up }
 import ./evidence { has_analysis }
 import ./notebook { Notebook }
 import ./place { Address }
@@ -151,7 +151,7 @@ fn text_report(text: Transcript, changes: [Change], named: [Text]) -> Text {
       row
     })
 
-  "{text.title()}: {changes.size.with_noun("word", "words")} changed\n{unicode.format_table(rows, [])}"
+  "{text.title()}: {changes.size.with_noun("word", "words")} changed\n{lined_up(rows, [])}"
 }
 
 // `lines` has the line of each word that changed.

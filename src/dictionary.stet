@@ -1,7 +1,7 @@
 // The dictionary is just the entries that confirmed analyses use, so the two can't disagree.
-import unicode
 import ./aligned { Layout, line_block }
 import ./analysis { Entry, entries_of, notation }
+import ./columns { lined_up }
 import ./evidence { Candidate, Evidence }
 import ./excerpts { Excerpts }
 import ./notebook { Notebook }
@@ -29,7 +29,7 @@ pub fn list(excerpts: Excerpts) -> Text {
     rows.push([entry.notation(), "{found[entry].size}"] + excerpts.example(found[entry][0]))
   }
 
-  unicode.format_table(rows, [:left, :right]) + excerpts.footnote()
+  lined_up(rows, [:left, :right]) + excerpts.footnote()
 }
 
 // Each line in which the entry is confirmed, aligned.
@@ -77,7 +77,7 @@ pub fn why(notebook: Notebook, place: Place) -> Text {
     })
 
     report.add("\n{notation(candidate.entries)}: {support(candidate)}\n")
-    report.add(unicode.format_table(rows, []))
+    report.add(lined_up(rows, []))
   }
 
   report

@@ -1,6 +1,6 @@
 // Lists that are drawn from the whole notebook.
-import unicode
 import ./aligned { Layout }
+import ./columns { lined_up }
 import ./excerpts { Excerpts }
 import ./notebook { Notebook }
 import ./place { Address, Place }
@@ -25,7 +25,7 @@ pub fn texts(notebook: Notebook) -> Text {
     rows.push([text.title(), "{text.lines.size}", "{confirmed}", "{suggested}", "{unknown}"])
   }
 
-  unicode.format_table(rows, [:left, :right, :right, :right, :right])
+  lined_up(rows, [:left, :right, :right, :right, :right])
 }
 
 pub fn show(notebook: Notebook, place: Place, layout: Layout) -> Text {
@@ -57,5 +57,5 @@ pub fn unknown(excerpts: Excerpts, suggestions: Suggestions, top: Size?) -> Text
     rows.push(["{tallies[form].count}", form] + excerpts.example(tallies[form].first))
   }
 
-  unicode.format_table(rows, [:right]) + excerpts.footnote()
+  lined_up(rows, [:right]) + excerpts.footnote()
 }
