@@ -14,6 +14,9 @@ type Change { at: Address, was: Reading, now: Reading }
 pub type Snapshot { notebook: read Notebook, suggestions: Suggestions }
 
 pub fn Snapshot.of(notebook: Notebook) -> Snapshot {
+  // The claims about affected texts look through snapshots, so these have to be what `show` uses.
+  claim result.notebook == notebook and result.suggestions == Suggestions.of(notebook.texts)
+
   Snapshot { notebook, suggestions: Suggestions.of(notebook.texts) }
 }
 

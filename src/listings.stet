@@ -29,6 +29,11 @@ pub fn texts(notebook: Notebook) -> Text {
 }
 
 pub fn show(notebook: Notebook, place: Place, layout: Layout) -> Text {
+  // No line is printed but those of the text that's named.
+  claim before aligned.line_block(line, _, _) {
+    any text in notebook.texts { text.name == place.text and text.lines.has(line) }
+  }
+
   (at, lines) = notebook.find_lines(place)
   text = notebook.texts[at]
   suggestions = Suggestions.of(notebook.texts)

@@ -94,6 +94,8 @@ Options is cli.Cli { notebook as "--notebook FILE", command as "COMMAND" }
 
 // Returns what to print.
 fn run(options: Options) -> Text {
+  claim if options.dry_run { io.update never called }
+
   // A command saves no change that its command line doesn't ask for.
   claim before store.encode(now) {
     last store.decode_or_start returned was and may_save(options.command, was.texts, now.texts)

@@ -20,6 +20,9 @@ pub fn Store.update<E>(
 ) -> Text {
   claim if @is_dry_run { io.update never called }
 
+  // The claims on `run` are about what `encode` is given, so nothing may go around it.
+  claim never uses json.encode except [encode]
+
   if @is_dry_run {
     var notebook = @load(may_create)
     return "{apply(edit notebook)}This was a dry run, so nothing was saved.\n"
