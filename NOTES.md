@@ -49,4 +49,5 @@
   if any word between them is confirmed.
 - If `join` would misspell any word, as when some have a hyphen, it changes none.
 - The exit code is 1 if a command is refused or a file can't be used, 2 for a wrong command line,
-  and 3 if the output was lost, in which case a change has still been saved.
+  3 if the output was lost, and 141 if its pipe was closed, as by `head`. After 3 or 141, a change
+  has still been saved.

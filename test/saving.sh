@@ -20,3 +20,15 @@ if [ -w /dev/full ]; then
   grep -q 'output was lost' message
   "$PROGRAM" texts | grep -q '^list (private) '
 fi
+
+# A pipe that has been closed, as by head, ends it quietly, and that change has been saved too.
+python3 - <<'PY'
+import os, signal, subprocess
+
+reader, writer = os.pipe()
+os.close(reader)
+command = [os.environ["PROGRAM"], "withdraw", "list:1"]
+run = subprocess.run(command, stdout=writer, stderr=subprocess.PIPE)
+assert (run.returncode, run.stderr) == (-signal.SIGPIPE, b""), run  # A shell calls this 141.
+PY
+"$PROGRAM" texts | grep -Eq ' 20 +19 +0 +1$'
