@@ -1,22 +1,9 @@
 # Notes
 
 ## Open questions
-- **May a private text teach the suggester?** The spec only forbids printed examples, so analyses
-  confirmed in a private text do count as evidence. A gloss given there can thus be suggested for
-  the same form in another text, and `why` lists it even if the word there is confirmed otherwise,
-  as in `mambu=sacred.flute  (private)`. If a word's meaning is itself secret, keep that text in a
-  notebook of its own. The alternative is that a private text only teaches itself.
-- **Does the orthography use `:`, `?` or `!` as a letter?** At a word's edge they're punctuation, so
-  `ma:` and `ma?` are suggested as `ma`, and can't be entries of their own. The alternative is a
-  list of letters for each notebook.
 - **Should a rejected word be suggested again once its entry is corrected or divided?** It isn't,
   and the change's report doesn't mention it. It stays in `unknown` until it's confirmed or
   withdrawn. The alternative is to remember which analysis was rejected, and offer any other.
-- **Does changing a dictionary entry change the confirmed words that use it?** Yes. It's the
-  linguist's own decision and not a suggestion, so those words follow it, and each is reported.
-- **Is an entry "divided" into smaller parts, or into two meanings?** Both can be done.
-- **Should a letter with two small forms match its capital in both?** Greek `ς` doesn't match `Σ`.
-  Making it match would print such entries with `σ` at the end.
 - **Should invisible characters be ignored in matching?** A soft hyphen or a zero-width space is
   part of the spelling, so a word with one is an unknown form that looks like a known one.
 
@@ -32,6 +19,10 @@
 7. A command changes only the words, lines or texts that I asked it to.
 
 ## Other rules
+- A private text's sentences are secret, but the meanings of its words aren't. Its analyses feed
+  suggestions elsewhere, and `why` may list them, as in `mambu=sacred.flute  (private)`.
+- Changing an entry changes the confirmed words that use it. An entry can be divided both into parts
+  and into meanings.
 - A text's name has only letters, digits, dots, dashes and underscores.
 - Words are split at spaces. The marks `. , ; : ! ? … - – — / * " “ ” „ « » ( ) [ ]` at a word's
   edge are printed but aren't analyzed, so write length as `ː` and a final glottal stop as `ʔ` or
@@ -39,7 +30,8 @@
 - Apostrophes and single quotes are letters, so quote speech with double quotes.
 - Matching ignores capitals, whether an accent was typed as a separate character, and whether an
   apostrophe is curled, either way. The ʻokina `ʻ` is a letter of its own. Accents and tone marks do
-  tell words apart, and can't be parted from their letter. Glosses are compared exactly.
+  tell words apart, and can't be parted from their letter. Greek `ς` doesn't match `Σ`. Glosses are
+  compared exactly.
 - A transcribed hyphen is part of the word's spelling. If it falls between two parts, it stays with
   the first. Such a word is printed with `+` between its parts, as in `wara-+wara`.
 - A gloss has no spaces, `-`, `+` or `=`, and doesn't begin with `?` or `*`.
