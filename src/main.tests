@@ -211,6 +211,17 @@ test "a rejected word has no suggestion until that's withdrawn" with scenarios {
   })
 }
 
+test "a rejected word is suggested again once its entry is corrected" with scenarios {
+  with_no_notebook(() => {
+    _ = gloss("add a -", "kuk kuk")
+    _ = gloss("confirm a:1.1 kuk=eat")
+    _ = gloss("reject a:1.2")
+    report = gloss("correct kuk=eat cook")
+    expect gloss("show a").lines().last() == "  cook  ?cook"
+    expect report.lines().last() == "New suggestions: 1 in a."
+  })
+}
+
 test "unknown forms are listed by frequency, with no help from a private text" with scenarios {
   with_texts(() => {
     _ = gloss("confirm garden:1.2 wok=work im=TR")
