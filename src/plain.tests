@@ -5,17 +5,17 @@ import ./model { Analysis, Example, form_of, spells }
 // The numbers count from 1, as they're typed.
 pub data Place { text: Text, line: Int? = none, word: Int? = none }
 
-pub type Decision = open | rejected | confirmed(Analysis)
+pub type Decision = open | turned_down(List<Analysis>) | rejected | confirmed(Analysis)
 
-// The model allows any of the suggestions that tie, so it's told which one the program made.
+// `listed` has the analyses that `why` lists. The model allows any order among those that tie, so
+// it's told which the program chose.
 pub data Word {
   text: Text,
   line: Int,
   number: Int,
   spelling: Text,
   decision: Decision = :open,
-  suggestion: Analysis? = none,
-  has_rivals: Bool = false,
+  listed: List<Analysis> = [],
 }
 
 // Each text's name and whether it's private, and all their words in order.
@@ -43,6 +43,19 @@ pub fn notation(analysis: Analysis) -> Text {
 pub fn Word.analysis(self) -> Analysis? {
   if @decision is :confirmed(analysis) { analysis } else { none }
 }
+
+pub fn Word.turned_down(self) -> List<Analysis> {
+  if @decision is :turned_down(analyses) { analyses } else { [] }
+}
+
+fn Word.offered(self) -> List<Analysis> {
+  if @decision is :rejected | :confirmed(_) { return [] }
+  @listed.filter(analysis => not @turned_down().has(analysis))
+}
+
+pub fn Word.suggestion(self) -> Analysis? { @offered().first() }
+
+pub fn Word.has_rivals(self) -> Bool { @offered().size > 1 }
 
 fn Word.is_in(self, places: [Place]) -> Bool {
   places.any(place => {
@@ -113,12 +126,12 @@ fn Book.confirm(edit self, place: Place, analysis: Analysis, may_replace: Bool) 
 }
 
 fn Book.accept(edit self, places: [Place]) {
-  if not @words.any(word => word.is_in(places) and word.suggestion is not none) {
+  if not @words.any(word => word.is_in(places) and word.suggestion() is not none) {
     fail refused("there's no suggestion there to accept")
   }
 
   for edit word in @words {
-    if word.is_in(places) and word.suggestion is some(analysis) {
+    if word.is_in(places) and word.suggestion() is some(analysis) {
       word.decision = :confirmed(analysis)
     }
   }
@@ -130,7 +143,9 @@ fn Book.reject(edit self, place: Place) {
     fail refused("{word.spelling} is confirmed there. Withdraw that first")
   }
 
-  word.decision = :rejected
+  if word.decision is :rejected { return }
+  analyses = word.turned_down() + word.listed
+  word.decision = if analyses.is_empty() { :rejected } else { :turned_down(analyses) }
 }
 
 fn Book.withdraw(edit self, places: [Place]) {

@@ -15,18 +15,18 @@ fn title(name: Str, is_private: Bool) -> Text {
   if is_private { "{name} (private)" } else { name }
 }
 
-fn shown(word: Word) -> Analysis? { word.analysis() else word.suggestion }
+fn shown(word: Word) -> Analysis? { word.analysis() else word.suggestion() }
 
 fn described(word: Word) -> Text {
   analysis = shown(word) else return "***"
-  mark = if word.suggestion is none { "" } else if word.has_rivals { "??" } else { "?" }
+  mark = if word.suggestion() is none { "" } else if word.has_rivals() { "??" } else { "?" }
   "{mark}{notation(analysis)}"
 }
 
-// Accepting or withdrawing a word isn't news in itself.
+// Accepting or withdrawing an analysis isn't news in itself.
 fn has_changed(earlier: Word, later: Word) -> Bool {
   if shown(earlier) is none { return false }
-  if earlier.decision != later.decision { return shown(earlier) != shown(later) }
+  if earlier.analysis() != later.analysis() { return shown(earlier) != shown(later) }
   described(earlier) != described(later)
 }
 
@@ -66,7 +66,7 @@ fn new_suggestions(was: Book, now: Book) -> List<Text> {
   var counts = List<Text>()
   for (name, is_private) in now.texts {
     count = paired(was, now, name)
-      .count(((earlier, later)) => shown(earlier) is none and later.suggestion is not none)
+      .count(((earlier, later)) => shown(earlier) is none and later.suggestion() is not none)
     if count > 0 { counts.push("{count} in {title(name, is_private)}") }
   }
 
@@ -107,11 +107,17 @@ pub fn reply(request: Request, was: Book, now: Book) -> List<Text> {
       + report(was, now, [place])
       + old_analysis(was, now, place)
     :accept(places) => was.words_in(places)
-        .filter_map(word => confirmation(word, try word.suggestion))
+        .filter_map(word => confirmation(word, try word.suggestion()))
       + report(was, now, places)
     :reject(place) => {
       word = now.word(place)
-      ["{word.text}:{numbers([word])} stays unknown until you confirm it or withdraw this."]
+      until = if word.decision is :rejected {
+        "you confirm it or withdraw this"
+      } else {
+        "another analysis fits it"
+      }
+
+      ["{word.text}:{numbers([word])} stays unknown until {until}."]
     }
     :withdraw(places) => {
       count = was.words_in(places).count(word => word.decision is not :open)
@@ -125,6 +131,28 @@ pub fn reply(request: Request, was: Book, now: Book) -> List<Text> {
     :remove(name, _) => ["Removed {name}."] + report(was, now, [])
     :mark(name, is_private) => ["{name} is {if is_private { "private" } else { "public" }}."]
   }
+}
+
+fn why_opening(word: Word) -> Text {
+  if word.analysis() is some(analysis) { return "is confirmed here as {notation(analysis)}" }
+  if word.suggestion() is some(analysis) { return "is suggested here as {notation(analysis)}" }
+  if word.decision is :open { return "isn't made of known parts in a known order" }
+  "is unknown here, since you rejected its suggestion"
+}
+
+// The first line of `why`, and the heading of each analysis.
+pub fn why(book: Book, word: Word) -> List<Text> {
+  ["{word.spelling} {why_opening(word)}."] + word.listed.map(analysis => {
+    count = book.examples().count(example => example == (form_of(word.spelling), analysis))
+    support = if count == 0 {
+      "put together from parts of other words"
+    } else {
+      "confirmed {counted(count, "time")}"
+    }
+
+    ending = if word.turned_down().has(analysis) { ", rejected here" } else { "" }
+    "{notation(analysis)}: {support}{ending}"
+  })
 }
 
 // The words of the text that's named, or else of every public one.

@@ -3,6 +3,7 @@ import json
 import random { Rng }
 import server/scenarios { CommandResult, read_file, run_command }
 import ./analysis { Part }
+import ./evidence { Evidence }
 import ./model { Analysis, form_of }
 import ./notebook { Notebook }
 import ./plain { Book, Place, Refused, Request, Word, notation }
@@ -29,6 +30,13 @@ const glosses: List<Text> = ["eat", "see", "PST", "PL"]
 fn one_of<T: Copy>(edit rng: Rng, options: [T]) -> T { options[rng.below(options.size)] }
 
 fn is_rare(edit rng: Rng) -> Bool { rng.below(6) == 0 }
+
+// Rejected words are few, so they're drawn more than their share.
+fn draw_word(edit rng: Rng, book: Book) -> Word {
+  rejected = book.words.filter(word => word.decision is :turned_down(_) | :rejected)
+  if not rejected.is_empty() and is_rare(edit rng) { return one_of(edit rng, rejected) }
+  one_of(edit rng, book.words)
+}
 
 // One or two places, each of them a word, a line or a text.
 fn draw_places(edit rng: Rng, words: [Word]) -> List<Place> {
@@ -83,8 +91,8 @@ fn draw_request(edit rng: Rng, book: Book) -> Request {
     return add_request(one_of(edit rng, Story.all), rng.below(2) == 0)
   }
 
-  word = one_of(edit rng, book.words)
-  match rng.below(30) {
+  word = draw_word(edit rng, book)
+  match rng.below(33) {
     0..=9 => {
       spelling = if is_rare(edit rng) { "ba" } else { word.spelling }
       :confirm(word.place(), draw_analysis(edit rng, form_of(spelling)), not is_rare(edit rng))
@@ -95,7 +103,11 @@ fn draw_request(edit rng: Rng, book: Book) -> Request {
     18..=23 => draw_revision(edit rng, book)
     24..=26 => draw_retyping(edit rng, book, word)
     27 => :remove(word.text, rng.below(2) == 0)
-    else => :mark(word.text, rng.below(2) == 0)
+    28 | 29 => :mark(word.text, rng.below(2) == 0)
+    else => {
+      suggested = book.words.filter(other => other.suggestion() is not none)
+      :reject(one_of(edit rng, suggested + [word]).place())
+    }
   }
 }
 
@@ -169,17 +181,25 @@ fn to_analysis(parts: [Part]) -> Analysis {
   parts.map(part => (form_of(part.spelling.trim_suffix("-")), part.gloss))
 }
 
-fn check_reading(word: Word, reading: Reading, examples: [model.Example]) {
+// The list has every analysis that the form was confirmed with, or else the best five that can be
+// put together, and the best come first.
+fn check_listed(word: Word, examples: [model.Example]) {
   form = form_of(word.spelling)
   candidates = model.candidates(examples, form)
+  expect Set.of(word.listed).count(analysis => candidates.has(analysis)) == word.listed.size
+
+  var ranks = candidates.map(analysis => model.rank(examples, form, analysis)).sorted()
+  if not examples.any(example => example.0 == form) { ranks.truncate(5) }
+  expect word.listed.map(analysis => model.rank(examples, form, analysis)) == ranks
+}
+
+fn check_reading(word: Word, reading: Reading) {
   match reading {
-    :confirmed(parts) => expect word.decision == :confirmed(to_analysis(parts))
-    :unknown => expect word.decision is :rejected or (word.decision is :open and candidates == [])
+    :confirmed(parts) => expect word.analysis() == to_analysis(parts)
+    :unknown => expect word.analysis() is none and word.suggestion() is none
     :suggested(parts, has_rivals) => {
-      expect word.decision is :open and candidates.has(to_analysis(parts))
-      expect has_rivals == (candidates.size > 1)
-      best = model.rank(examples, form, to_analysis(parts))
-      expect candidates.all(other => best <= model.rank(examples, form, other))
+      expect word.suggestion() == to_analysis(parts)
+      expect word.has_rivals() == has_rivals
     }
   }
 
@@ -188,22 +208,24 @@ fn check_reading(word: Word, reading: Reading, examples: [model.Example]) {
   }
 }
 
-// Checks that the saved notebook is the model's, and tells the model what's suggested.
+// Checks that the saved notebook is the model's, and tells the model what's listed for each word.
 fn check_saved(edit book: Book) {
   saved = json.decode<Notebook>(read_file("glosses.json") else panic("a text has been added"))
   expect saved.texts.map(text => (copy text.name[..], text.is_private)) == book.texts
   expect saved.texts.sum(text => text.word_count()) == book.words.size
 
+  evidence = Evidence.of(saved.texts)
   suggestions = Suggestions.of(saved.texts)
   examples = book.examples()
   for edit word in book.words {
     actual = saved.texts[saved.find_text(word.text)].lines[word.line - 1].words[word.number - 1]
     expect actual.spelling == word.spelling
+    expect (actual.decision is :open) == (word.decision is :open)
     expect (actual.decision is :rejected) == (word.decision is :rejected)
-    reading = suggestions.reading(actual)
-    check_reading(word, reading, examples)
-    word.suggestion = if reading is :suggested(parts, _) { to_analysis(parts) } else { none }
-    word.has_rivals = reading is :suggested(_, true)
+    word.listed = evidence.candidates(form_of(word.spelling))
+      .map(candidate => candidate.entries.map(entry => (entry.form, copy entry.gloss[..])))
+    check_listed(word, examples)
+    check_reading(word, suggestions.reading(actual))
   }
 }
 
@@ -222,6 +244,12 @@ fn take_step(edit book: Book, request: Request) {
 
   expect result.exit_code == 0 and result.stderr == ""
   check_saved(edit book)
+  if request is :reject(place) {
+    // It leaves its word unknown, and doesn't so much as break a tie for any other.
+    expect book.word(place).suggestion() is none
+    for at, word in book.words { expect word.place() == place or word == was.words[at] }
+  }
+
   expect dry_run.stdout == "{result.stdout}This was a dry run, so nothing was saved.\n"
   if request is :retype(line, _) {
     expect result == run(book, "show {typed(line)}")
@@ -240,7 +268,7 @@ fn listed(printed: Str) -> List<Text> {
 // Prints one of the listings, for one text or for all the public ones.
 fn look(edit rng: Rng, book: Book) {
   if book.words.is_empty() { return }
-  word = one_of(edit rng, book.words)
+  word = draw_word(edit rng, book)
   name: Text? = if is_rare(edit rng) { word.text } else { none }
   scope = if name is some(text) { "--text {text}" } else { "" }
   entry = one_of(edit rng, word.analysis() else [("b", "PL")])
@@ -257,6 +285,11 @@ fn look(edit rng: Rng, book: Book) {
   expect result.exit_code == 0 and result.stderr == ""
   if line.starts_with("unknown") { expect listed(result.stdout) == replies.unknown(book, name) }
   if line.starts_with("dictionary") { expect listed(result.stdout) == replies.entries(book, name) }
+  if line.starts_with("why") {
+    headings = result.stdout.lines().filter(row => not row.is_empty() and not row.starts_with(" "))
+    expect headings.map(row => copy row) == replies.why(book, word)
+  }
+
   for (other, is_private) in book.texts {
     if is_private and line != "texts" and not line.contains(other) {
       expect not result.stdout.contains(other)
