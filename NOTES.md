@@ -1,9 +1,9 @@
 # Notes
 
 ## Open questions
-- **Should a rejected word be suggested again once its entry is corrected or divided?** It isn't,
-  and the change's report doesn't mention it. It stays in `unknown` until it's confirmed or
-  withdrawn. The alternative is to remember which analysis was rejected, and offer any other.
+- **What if a word that has turned analyses down is rejected again while `why` lists none?** Nothing
+  changes, so another analysis can still be suggested. "Nothing to turn down, now or earlier" is
+  read as nothing at either time. The alternative is that the word then gets no suggestion at all.
 - **Should invisible characters be ignored in matching?** A soft hyphen or a zero-width space is
   part of the spelling, so a word with one is an unknown form that looks like a known one.
 
@@ -17,6 +17,8 @@
    is left out of date.
 6. A crash, a refused command or two commands at once never lose work that was saved.
 7. A command changes only the words, lines or texts that I asked it to.
+8. A word is never suggested an analysis that I turned down for it, while that rejection stands.
+9. A rejection is never evidence, and changes how no other word reads.
 
 ## Other rules
 - A private text's sentences are secret, but the meanings of its words aren't. Its analyses feed
@@ -41,9 +43,14 @@
   text. `dictionary` lists an entry that only private texts use just when one of them is named.
 - If two analyses of a word were confirmed equally often, the one that comes first in the notebook
   is suggested. `why` lists at most five analyses that were put together from parts.
-- An unknown form is a whole word with no analysis and no suggestion, or one whose suggestion was
-  rejected. Forms that are equally common are listed by code point. Private texts aren't counted.
-- `reject` also takes a word that has no suggestion yet, which then gets none.
+- An unknown form is a whole word that shows no analysis and no suggestion. Forms that are equally
+  common are listed by code point. Private texts aren't counted.
+- Two analyses are the same only if all their entries are. Changing an entry doesn't change the
+  analyses that were turned down. A word that has turned down all five in `why`'s list isn't offered
+  a sixth until that gets into the list.
+- A word that's rejected with nothing to turn down, now or earlier, gets no suggestion until it's
+  confirmed or withdrawn, even if it's rejected again. Nor does one whose rejection was saved by a
+  release that didn't record analyses.
 - A word counts as changed if its suggestion gains its first rival or loses its last, so that its
   mark goes between `?` and `??`. Accepting or withdrawing the analysis that it shows doesn't count.
 - In a list, a row whose name, form or entry is over 80 columns wide isn't lined up with the rest.

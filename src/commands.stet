@@ -120,7 +120,13 @@ pub fn reject(edit notebook: Notebook, place: Place) -> Text {
 
   at = notebook.find_word(place)
   notebook.reject(at)
-  "{place.text}:{at.numbers()} stays unknown until you confirm it or withdraw this.\n"
+  until = if notebook.word(at).takes_suggestions() {
+    "another analysis fits it"
+  } else {
+    "you confirm it or withdraw this"
+  }
+
+  "{place.text}:{at.numbers()} stays unknown until {until}.\n"
 }
 
 pub fn withdraw(edit notebook: Notebook, places: [Place]) -> Text {

@@ -7,7 +7,7 @@ import ./excerpts { Excerpts }
 import ./notebook { Notebook }
 import ./place { Address, Place }
 import ./spelling { form_of }
-import ./suggestions { Suggestions }
+import ./suggestions { Reading, Suggestions }
 
 // The confirmed words that use each entry, in the order of the texts.
 fn uses_by_entry(excerpts: Excerpts) -> Map<Entry, List<Address>> {
@@ -55,12 +55,12 @@ pub fn examples(
 pub fn why(notebook: Notebook, place: Place) -> Text {
   word = notebook.word(notebook.find_word(place))
   candidates = Evidence.of(notebook.texts).candidates(form_of(word.spelling))
-  var report = match word.decision {
+  var report = match Reading.of(word, candidates) {
     :confirmed(parts) => "{word.spelling} is confirmed here as {notation(entries_of(parts))}.\n"
-    :rejected => "{word.spelling} is unknown here, since you rejected its suggestion.\n"
-    :open if candidates.is_empty() =>
+    :suggested(parts, _) => "{word.spelling} is suggested here as {notation(entries_of(parts))}.\n"
+    :unknown if word.decision is :open =>
       "{word.spelling} isn't made of known parts in a known order.\n"
-    :open => "{word.spelling} is suggested here as {notation(candidates[0].entries)}.\n"
+    :unknown => "{word.spelling} is unknown here, since you rejected its suggestion.\n"
   }
 
   excerpts = Excerpts.of(notebook, [place.text])
@@ -76,7 +76,8 @@ pub fn why(notebook: Notebook, place: Place) -> Text {
       ["  {entry.notation()}"] + example
     })
 
-    report.add("\n{notation(candidate.entries)}: {support(candidate)}\n")
+    rejection = if word.has_turned_down(candidate.entries) { ", rejected here" } else { "" }
+    report.add("\n{notation(candidate.entries)}: {support(candidate)}{rejection}\n")
     report.add(lined_up(rows, []))
   }
 

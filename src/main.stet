@@ -34,7 +34,7 @@ type Command =
   | show(place: Text, Show)  // print a text or a line, with its glosses aligned
   | confirm(word: Text, parts: Operands, Confirm)  // give a word's analysis, as in wok=work im=TR
   | accept(places: Operands)  // confirm what's suggested for words, lines or texts
-  | reject(word: Text)  // turn down a word's suggestion, and list it as unknown
+  | reject(word: Text)  // turn down a word's suggestion, and its rivals
   | withdraw(places: Operands)  // take back your decisions about words or lines
   | unknown(Unknown)  // list the unknown forms, commonest first
   | why(word: Text)  // explain a word's suggestion, and list its rivals

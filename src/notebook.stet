@@ -1,6 +1,7 @@
 // All that's saved: the texts, with the linguist's decision about each word.
 import json { Json }
 import ./analysis { Entry, entries_of, notation }
+import ./evidence { Evidence }
 import ./kept {
   changes_only_addresses, changes_only_word, is_in, keeps_confirmed, marks_only, removes_only,
   retypes_only, revises_only,
@@ -8,6 +9,7 @@ import ./kept {
 import ./place { Address, Place }
 import ./refusal { refusal }
 import ./revision { Revision }
+import ./spelling { form_of }
 import ./suggestions { Suggestions }
 import ./transcript { Transcript }
 import ./word { Word }
@@ -145,14 +147,15 @@ pub fn Notebook.accept(edit self, addresses: [Address]) -> List<Address> {
 pub fn Notebook.reject(edit self, at: Address) {
   claim keeps_confirmed(old @texts, @texts)
   claim changes_only_word(old @texts, @texts, at)
-  claim if succeeds { @word(at).decision is :rejected }
+  claim if succeeds { @word(at).decision is :rejected | :turned_down(_) }
 
+  candidates = Evidence.of(@texts).candidates(form_of(@word(at).spelling))
   edit word = @texts[at.text].lines[at.line].words[at.word]
   if word.is_confirmed() {
     fail refusal("{word.spelling} is confirmed there. Withdraw that first")
   }
 
-  word.reject()
+  word.reject(candidates.map(candidate => candidate.entries))
 }
 
 pub fn Notebook.withdraw(edit self, at: Address) {

@@ -1,11 +1,36 @@
 // How each word reads at present: as it was confirmed, as it's suggested, or not at all.
-import ./analysis { Part, cut, joined }
+import ./analysis { Part, cut, entries_of, joined }
 import ./evidence { Candidate, Evidence }
 import ./spelling { form_of }
 import ./transcript { Transcript }
 import ./word { Word }
 
 pub type Reading = unknown | suggested(parts: List<Part>, has_rivals: Bool) | confirmed(List<Part>)
+
+// `candidates` are those for the word's form, best first.
+pub fn Reading.of(word: Word, candidates: [Candidate]) -> Reading {
+  // Turning some analyses down never hides another that fits the word.
+  claim if word.decision is :turned_down(analyses) and result is :unknown {
+    every candidate in candidates {
+      if cut(word.spelling, candidate.entries) is some(parts) { analyses.has(entries_of(parts)) }
+    }
+  }
+
+  match word.decision {
+    :confirmed(parts) => :confirmed(parts)
+    :rejected => :unknown
+    :open => {
+      best = candidates.first() else return :unknown
+      :suggested(cut(word.spelling, best.entries) else return :unknown, candidates.size > 1)
+    }
+    :turned_down(_) => {
+      others = candidates
+        .filter_map(candidate => cut(word.spelling, candidate.entries))
+        .filter(parts => not word.has_turned_down(entries_of(parts)))
+      :suggested(others.first() else return :unknown, others.size > 1)
+    }
+  }
+}
 
 // What's printed before a word's glosses, or in their place.
 pub fn Reading.mark(self) -> Str {
@@ -16,7 +41,7 @@ pub fn Reading.mark(self) -> Str {
   }
 }
 
-// The candidates for the form of each word that's still open.
+// The candidates for the form of each word that takes suggestions.
 pub type Suggestions { by_form: Map<Text, List<Candidate>> }
 
 pub fn Suggestions.of(texts: [Transcript]) -> Suggestions {
@@ -25,7 +50,7 @@ pub fn Suggestions.of(texts: [Transcript]) -> Suggestions {
   for text in texts {
     for line in text.lines {
       for word in line.words {
-        if word.decision is not :open { continue }
+        if not word.takes_suggestions() { continue }
         form = form_of(word.spelling)
         if not by_form.has(form) { by_form[form] = evidence.candidates(form) }
       }
@@ -46,13 +71,15 @@ pub fn Suggestions.reading(self, word: Word) -> Reading {
   claim if result is :suggested(parts, _) { joined(parts) == word.spelling.bytes }
   claim if result is :confirmed(parts) { joined(parts) == word.spelling.bytes }
 
-  match word.decision {
-    :confirmed(parts) => :confirmed(parts)
-    :rejected => :unknown
-    :open => {
-      candidates = @by_form.get(form_of(word.spelling)) else return :unknown
-      best = candidates.first() else return :unknown
-      :suggested(cut(word.spelling, best.entries) else return :unknown, candidates.size > 1)
-    }
+  // A word is never suggested an analysis that was turned down for it.
+  claim if result is :suggested(parts, _) {
+    word.decision is :open
+      or (word.decision is :turned_down(analyses) and not analyses.has(entries_of(parts)))
   }
+
+  if word.takes_suggestions() and @by_form.get(form_of(word.spelling)) is some(candidates) {
+    return Reading.of(word, candidates)
+  }
+
+  Reading.of(word, [])
 }

@@ -6,8 +6,9 @@ import ./analysis { Entry, Part, cut, joined, spell }
 // they can't go out of date, or be mistaken for evidence.
 pub type Decision =
   | open
-  | rejected  // The suggestion was wrong, and the speakers have to be asked.
+  | rejected  // Nothing is to be suggested, whatever the notebook learns.
   | confirmed(List<Part>)
+  | turned_down(List<List<Entry>>)  // These analyses are wrong, but another may be suggested.
 
 // `before` and `after` are the punctuation around the word.
 pub type Word {
@@ -25,6 +26,12 @@ pub fn Word.new(before: Str, spelling: Str, after: Str) -> Word { Word { before,
 pub fn Word.written(self) -> Text { "{@before}{@spelling}{@after}" }
 
 pub fn Word.is_confirmed(self) -> Bool { @decision is :confirmed(_) }
+
+pub fn Word.takes_suggestions(self) -> Bool { @decision is :open | :turned_down(_) }
+
+pub fn Word.has_turned_down(self, entries: List<Entry>) -> Bool {
+  @decision is :turned_down(analyses) and analyses.has(entries)
+}
 
 // Returns false, and changes nothing, if the entries don't make up the word.
 pub fn Word.confirm(edit self, entries: [Entry]) -> Bool {
@@ -48,7 +55,21 @@ pub fn Word.inherit(edit self, earlier: Word) -> Bool {
   true
 }
 
-pub fn Word.reject(edit self) { @decision = :rejected }
+pub fn Word.reject(edit self, analyses: [List<Entry>]) {
+  claim @decision is :rejected | :turned_down(_)
+
+  // Just these are turned down, on top of any that were before.
+  claim if (old self).takes_suggestions() {
+    every entries: List<Entry> {
+      @has_turned_down(entries) == (analyses.has(entries) or (old self).has_turned_down(entries))
+    }
+  }
+
+  if @decision is :rejected { return }
+  var all: List<List<Entry>> = if @decision is :turned_down(earlier) { earlier } else { [] }
+  all.append(analyses.filter(entries => not @has_turned_down(entries)))
+  @decision = if all.is_empty() { :rejected } else { :turned_down(all) }
+}
 
 pub fn Word.withdraw(edit self) { @decision = :open }
 

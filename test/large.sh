@@ -46,6 +46,8 @@ expect 'Left out: 10 private texts' unknown
 expect '^im=TR ' dictionary
 expect 'stem0-TR' examples im=TR
 expect 'is confirmed here\|known' why t0:1.1
+expect 'until another analysis fits it' reject t3:1.1
+expect ', rejected here$' why t3:1.1
 expect '^Confirmed t1:' accept t1
 expect '^t4 (private): .* changed, in lines' correct im=TR TRANS
 expect '→ .* i=A m=B' divide im=TRANS i=A m=B
