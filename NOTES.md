@@ -48,9 +48,7 @@
 - Two analyses are the same only if all their entries are. Changing an entry doesn't change the
   analyses that were turned down. A word that has turned down all five in `why`'s list isn't offered
   a sixth until that gets into the list.
-- A word that's rejected with nothing to turn down, now or earlier, gets no suggestion until it's
-  confirmed or withdrawn, even if it's rejected again. Nor does one whose rejection was saved by a
-  release that didn't record analyses.
+- Rejecting a word that's barred from all suggestions leaves it barred.
 - A word counts as changed if its suggestion gains its first rival or loses its last, so that its
   mark goes between `?` and `??`. Accepting or withdrawing the analysis that it shows doesn't count.
 - In a list, a row whose name, form or entry is over 80 columns wide isn't lined up with the rest.

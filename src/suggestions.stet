@@ -45,6 +45,19 @@ pub fn Reading.mark(self) -> Str {
 pub type Suggestions { by_form: Map<Text, List<Candidate>> }
 
 pub fn Suggestions.of(texts: [Transcript]) -> Suggestions {
+  // No word is passed over, unless it's confirmed or was rejected outright.
+  claim every text in texts {
+    every line in text.lines {
+      every word in line.words {
+        word.decision is :rejected | :confirmed(_) or result.by_form.has(form_of(word.spelling))
+      }
+    }
+  }
+
+  claim every form, candidates in result.by_form {
+    candidates == Evidence.of(texts).candidates(form)
+  }
+
   evidence = Evidence.of(texts)
   var by_form = Map<Text, List<Candidate>>()
   for text in texts {
