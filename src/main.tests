@@ -165,6 +165,21 @@ test "a word is recognized after a word processor has curled its first apostroph
   })
 }
 
+test "a word is recognized, and lined up, with an invisible character in it" with scenarios {
+  with_texts(() => {
+    _ = gloss("confirm garden:1.2 wok=work im=TR")
+    expect gloss("add b -", "wo\u{ad}kim wok\u{200b}im wokim.\u{2060}\n")
+      == "Added b: 1 line, 3 words."
+    expect gloss("show b").ends_with("  ?work-TR  ?work-TR  ?work-TR")
+    expect gloss("show b").lines()[..4] == [
+      "b:1",
+      "  1         2         3",
+      "  wo\u{ad}kim     wok\u{200b}im     wokim.\u{2060}",
+      "  wo\u{ad}k-im    wok\u{200b}-im    wok-im",
+    ]
+  })
+}
+
 test "a suggestion goes when the analysis behind it is withdrawn" with scenarios {
   with_texts(() => {
     _ = gloss("confirm garden:1.1 em=3SG")
