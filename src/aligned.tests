@@ -53,3 +53,17 @@ test "if each word fits the width then every row does, and no word is lost" (
   expect printed.filter(word => word.starts_with("e")).join(" ") == line.translation
   expect printed.count(word => word.starts_with("ŋ")) == 2 * words.size
 }
+
+test "invisible characters move no column, and break no row" (
+  words: List<Length>,
+  translation: List<Length>,
+  width: Width,
+) {
+  unseen = each("\u{ad}", "\u{200b}", "\u{2060}", "\u{feff}")
+  blocks = ["a{unseen}b", "ab"].map(letters => {
+    line = Line { ..parse_line(phrase(letters, words)), translation: phrase(letters, translation) }
+    line_block(line, Suggestions.of([]), Layout { width, has_numbers: true })
+  })
+
+  expect blocks[0].replace(unseen, "") == blocks[1]
+}

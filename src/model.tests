@@ -9,7 +9,9 @@ pub type Example = (Text, Analysis)
 
 // This only knows the letters that the generated sessions use.
 pub fn form_of(spelling: Str) -> Text {
-  spelling.lower_ascii().replace("Á", "á").replace("a\u{301}", "á").replace("’", "'")
+  var seen = copy spelling
+  for unseen in ["\u{ad}", "\u{200b}", "\u{2060}", "\u{feff}"] { seen = seen.replace(unseen, "") }
+  seen.lower_ascii().replace("Á", "á").replace("a\u{301}", "á").replace("’", "'")
 }
 
 // What's left of a form after its first part, and any hyphen that follows that.

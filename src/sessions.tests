@@ -16,9 +16,9 @@ const steps_per_session = 60
 // also has a letter of its own, in some words and in its translations, which gives away any
 // quotation.
 table Story | own_letter: Str | lines: [Str; 2] {
-  one       | "ŋ"             | ["a Ab ba b'a ŋb", "ab-a bá a-b ŋa-b ab"]
-  two       | "ɨ"             | ["ab BÁ b ɨb abab", "AB b’a a-b aɨ abb"]
-  rite      | "ʔ"             | ["bab ab ʔb a-b Ba\u{301}", "aab ʔa-b ʔab ba ab-a"]
+  one       | "ŋ"             | ["a Ab ba b'a ŋb", "ab-a bá a-b ŋa-b ab a\u{ad}b"]
+  two       | "ɨ"             | ["ab BÁ b ɨb abab", "AB b’a a-b aɨ abb a-\u{200b}b"]
+  rite      | "ʔ"             | ["bab ab ʔb a-b Ba\u{301}", "aab ʔa-b ʔab ba ab-a ba\u{2060}\u{301}"]
 }
 
 fn story(name: Str) -> Story { Story.from_name(name) else panic("every text is a story") }
@@ -78,7 +78,10 @@ fn draw_retyping(edit rng: Rng, book: Book, word: Word) -> Request {
   for _ in 0..1 + rng.below(2) {
     if spellings.size > 1 and rng.below(2) == 0 { _ = spellings.remove(rng.below(spellings.size)) }
     if rng.below(2) == 0 {
-      spellings.insert(rng.below(spellings.size + 1), one_of(edit rng, ["ab", "Ab", "b", "a-b"]))
+      spellings.insert(
+        rng.below(spellings.size + 1),
+        one_of(edit rng, ["ab", "Ab", "b", "a-b", "a\u{feff}b"]),
+      )
     }
   }
 
@@ -178,7 +181,7 @@ fn send(book: Book, request: Request, options: Str = "") -> CommandResult {
 // Checking what they did
 
 fn to_analysis(parts: [Part]) -> Analysis {
-  parts.map(part => (form_of(part.spelling.trim_suffix("-")), part.gloss))
+  parts.map(part => (copy form_of(part.spelling).trim_suffix("-"), part.gloss))
 }
 
 // The list has every analysis that the form was confirmed with, or else the best five that can be

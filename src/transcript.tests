@@ -10,18 +10,31 @@ test "punctuation at a word's edge is no part of it, but an apostrophe is" {
   expect spellings("... ???").is_empty()
 }
 
-table Piece | text: Str {
-  letter    | "a"
-  accent    | "\u{301}"
-  stop      | "."
-  quote     | "“"
-  hyphen    | "-"
-  space     | " "
+table Piece   | text: Str {
+  letter      | "a"
+  accent      | "\u{301}"
+  stop        | "."
+  quote       | "“"
+  hyphen      | "-"
+  space       | " "
+  soft_hyphen | "\u{ad}"
+  zero_width  | "\u{200b}"
+  joiner      | "\u{2060}"
+  order_mark  | "\u{feff}"
 }
 
 test "a line is given back as it was transcribed" (pieces: List<Piece>) {
   typed = pieces.map(piece => piece.text).join("")
   expect parse_line(typed).written() == typed.words().list().join(" ")
+}
+
+test "invisible characters are split from words just as full stops are" (pieces: List<Piece>) {
+  typed = pieces.map(piece => piece.text).join("")
+  expect spellings(typed).map(spelling => with_stops(spelling)) == spellings(with_stops(typed))
+}
+
+fn with_stops(text: Str) -> Text {
+  unicode.split_where(text, c => c is '\u{ad}' | '\u{200b}' | '\u{2060}' | '\u{feff}').join(".")
 }
 
 test "translations go with the utterance above them" {
