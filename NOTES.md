@@ -4,11 +4,12 @@
 - **What if a word that has turned analyses down is rejected again while `why` lists none?** Nothing
   changes, so another analysis can still be suggested. "Nothing to turn down, now or earlier" is
   read as nothing at either time. The alternative is that the word then gets no suggestion at all.
-- **Should invisible characters be ignored in matching?** A soft hyphen or a zero-width space is
-  part of the spelling, so a word with one is an unknown form that looks like a known one.
+- **Should invisible characters be ignored in glosses too?** Only words and forms are named, so a
+  gloss is still compared and printed exactly. The alternative is to drop them as it's typed.
 
 ## Rules that must always hold
-1. The parts of a word always join back into the word exactly as I transcribed it.
+1. The parts of a word always join back into the word exactly as I transcribed it, invisible
+   characters and all.
 2. A suggestion never replaces an analysis that I confirmed.
 3. A suggestion is never evidence, for itself or for another, until I accept it.
 4. A text that speakers marked private is never quoted, unless I ask for that text by name. Only
@@ -34,6 +35,11 @@
   apostrophe is curled, either way. The ʻokina `ʻ` is a letter of its own. Accents and tone marks do
   tell words apart, and can't be parted from their letter. Greek `ς` doesn't match `Σ`. Glosses are
   compared exactly.
+- An invisible character takes no column in an aligned text, not even a soft hyphen. One between a
+  letter and its accent doesn't part them.
+- A word that was saved with an invisible character at its edge keeps that spelling, so `retype`
+  counts it as changed. A saved word or part that's wholly invisible has an empty form. Changing an
+  entry cuts its words again, which may move an invisible character to the part before.
 - A transcribed hyphen is part of the word's spelling. If it falls between two parts, it stays with
   the first. Such a word is printed with `+` between its parts, as in `wara-+wara`.
 - A gloss has no spaces, `-`, `+` or `=`, and doesn't begin with `?` or `*`.

@@ -2,6 +2,7 @@
 import unicode
 import unicode/wrapping
 import ./analysis { Part }
+import ./spelling { visible }
 import ./suggestions { Reading, Suggestions }
 import ./transcript { Line }
 import ./word { Word }
@@ -31,7 +32,7 @@ pub fn line_block(line: Line, suggestions: Suggestions, layout: Layout) -> Text 
 
 fn translation_rows(translation: Str, width: Size) -> Text {
   room = F64(width - indent.size)
-  rows = wrapping.at_spaces("‘{translation}’", room, word => F64(unicode.display_width(word)))
+  rows = wrapping.at_spaces("‘{translation}’", room, word => F64(visible_width(word)))
   rows.map(row => "{indent}{row}\n").join("")
 }
 
@@ -49,9 +50,14 @@ fn part_cells(word: Word, parts: [Part], mark: Str) -> (Text, Text) {
   (parts.map(part => part.spelling).join(boundary), "{mark}{glosses}")
 }
 
+// `display_width` alone would give a soft hyphen a column.
+fn visible_width(text: Str) -> Int { unicode.display_width(visible(text)) }
+
+fn padded(cell: Str, width: Int) -> Text { cell + " ".repeat(width - visible_width(cell)) }
+
 fn width_of(column: Column) -> Int {
   var width = 0
-  for cell in column { width = max(width, unicode.display_width(cell)) }
+  for cell in column { width = max(width, visible_width(cell)) }
   width
 }
 
@@ -75,7 +81,7 @@ fn wrapped(columns: [Column], width: Size) -> List<[Column]> {
 fn stacked(columns: [Column]) -> Text {
   var text = ""
   for tier in 0..4 {
-    cells = columns.map(column => unicode.pad_end(column[tier], width_of(column))).join(gap)
+    cells = columns.map(column => padded(column[tier], width_of(column))).join(gap)
     if not cells.is_blank() { text.add("{indent}{cells.trim_end()}\n") }
   }
 

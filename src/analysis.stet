@@ -1,7 +1,7 @@
 // Dictionary entries, and the cutting of a word into parts that stand for them.
 import unicode
 import ./refusal { refusal }
-import ./spelling { form_of, letter_form }
+import ./spelling { form_of, is_invisible, letter_form, visible }
 
 // The marks that a gloss can't have are those that printed texts use around glosses.
 pub type Gloss = Text where is_gloss(it)
@@ -68,11 +68,15 @@ pub fn cut(spelling: Str, entries: [Entry]) -> List<Part>? {
   claim if result is some(parts) { joined(parts) == spelling.bytes }
   claim if result is some(parts) { parts.size == entries.size }
 
-  var parts = List<Part>(), start = 0
+  // Letters are found among the visible characters, since an invisible one may precede an accent.
+  letters = visible(spelling)
+  var parts = List<Part>(), start = 0, unmatched = letters[..]
   for entry in entries {
     invariant joined(parts) == spelling.bytes[..start]
 
-    size = try prefix_size(spelling[start..], entry.form)
+    matched = try prefix_size(unmatched, entry.form)
+    unmatched = unmatched[matched..]
+    size = transcribed_size(spelling[start..], matched)
     parts.push(Part { spelling: spelling[start..start + size], gloss: entry.gloss })
     start += size
   }
@@ -85,14 +89,28 @@ pub fn cut(spelling: Str, entries: [Entry]) -> List<Part>? {
 fn prefix_size(spelling: Str, form: Str) -> Size? {
   var wanted = form, size = 0
   for letter in unicode.graphemes(spelling) {
-    if not wanted.is_empty() {
+    // A word that an earlier release saved can have a hyphen before its first letter.
+    is_boundary = letter == "-" and (wanted.is_empty() or wanted.size == form.size)
+    if not is_boundary {
+      if wanted.is_empty() { break }
       wanted = try wanted.strip_prefix(letter_form(letter))
-    } else if letter != "-" {
-      break
     }
 
     size += letter.size
   }
 
-  if wanted.is_empty() and size > 0 { size } else { none }
+  if wanted.is_empty() { size } else { none }
+}
+
+// Returns how many bytes at the start of `spelling` hold this many visible ones, along with the
+// invisible characters that follow them.
+fn transcribed_size(spelling: Str, visible_size: Size) -> Size {
+  var seen = 0
+  for (at, c) in unicode.char_indices(spelling) {
+    if is_invisible(c) { continue }
+    if seen == visible_size { return at }
+    seen += c.utf8_size()
+  }
+
+  spelling.size
 }

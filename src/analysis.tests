@@ -19,6 +19,8 @@ test "entries that don't make up the word are refused" {
   expect pieces("ke\u{301}", each("ke=see", "ke=see \u{301}=PST")) is none
 }
 
+expect parse_entry("\u{200b}-\u{ad}=work") fails _
+
 test "an entry needs a form and a gloss that can be printed unambiguously" {
   expect parse_entry("a=b=go.down") == Entry { form: "a=b", gloss: "go.down" }
   typed = each("wok", "=work", "-=work", "wok=", "wok=go down", "wok=a-b", "wok=?a", "wok=a\u{1b}")

@@ -67,7 +67,7 @@ spec fn differs(was: Reading, now: Reading) -> Bool {
   match (was, now) {
     (:unknown, :confirmed(_)) => false
     (:confirmed(parts), :suggested(others, _)) | (:suggested(parts, _), :confirmed(others)) =>
-      others != parts
+      entries_of(others) != entries_of(parts)
     else => now != was
   }
 }
@@ -128,9 +128,13 @@ fn compare(t: Size, before: Snapshot, after: Snapshot) -> (List<Change>, Int) {
   (changes, new_count)
 }
 
-// The word was accepted or withdrawn, and shows the same analysis as before.
+// The word was accepted or withdrawn, and shows the same analysis as before. Its parts may differ,
+// since an earlier release could save an invisible character with the second of two.
 fn is_only_decided(was: Reading, now: Reading) -> Bool {
-  if was is :confirmed(parts) { return now is :suggested(others, _) and others == parts }
+  if was is :confirmed(parts) {
+    return now is :suggested(others, _) and entries_of(others) == entries_of(parts)
+  }
+
   was is :suggested(parts, _) and now == :confirmed(parts)
 }
 

@@ -343,6 +343,44 @@ test "a rejection that was saved with no analyses stands, even if it's repeated"
   )
 }
 
+test "words that were saved with invisible characters keep their places, and are matched"
+    with scenarios {
+  spellings = [`wo\u00adkim`, `\ufeffwokim`, `wokim\u200b`, "wokim", `wo\u200ckim`, `\u2060`]
+  with_saved_words(spellings.map(spelling => `{"spelling":"` + spelling + `"}`), () => {
+    expect gloss("unknown").lines()[1].starts_with("    4  wokim  a:1.1 ")
+    expect gloss("confirm a:1.1 wok=work {each("im", "i\u{ad}m")}=TR")
+      == "Confirmed a:1.1: wok=work im=TR\nNew suggestions: 3 in a."
+    expect gloss("show a").lines()[3].words().list().join(" ")
+      == "wo\u{ad}k-im \u{feff}wok-im wok-im\u{200b} wok-im wo\u{200c}kim \u{2060}"
+  })
+}
+
+// A confirmed word as it's saved, with each part's spelling and gloss.
+fn saved_word(parts: [(Str, Str)]) -> Text {
+  spelling = parts.map(part => part.0).join("")
+  saved = parts.map(part => "\{\"spelling\":\"{part.0}\",\"gloss\":\"{part.1}\"}").join(",")
+  "\{\"spelling\":\"{spelling}\",\"decision\":\{\"confirmed\":[{saved}]}}"
+}
+
+test "a saved part keeps an invisible character at its start, and has the usual entry"
+    with scenarios {
+  word = saved_word([("wok", "work"), ("\u{ad}im", "TR")])
+  with_saved_words([word, word], () => {
+    expect gloss("withdraw a:1.2") == "Withdrew 1 decision."
+    expect gloss("show a").lines()[3] == "  wok-\u{ad}im   wok\u{ad}-im"
+    expect gloss("dictionary").contains("\nim=TR ")
+    expect gloss("correct im=TR OBJ").starts_with("Changed im=TR to im=OBJ in 1 confirmed word.")
+  })
+}
+
+test "a saved part that's wholly invisible doesn't stop its word from being corrected"
+    with scenarios {
+  with_saved_words([saved_word([("wok", "work"), ("\u{200b}", "3SG")])], () => {
+    _ = gloss("correct wok=work do")
+    expect gloss("show a").ends_with("  do-3SG")
+  })
+}
+
 test "unknown forms are listed by frequency, with no help from a private text" with scenarios {
   with_texts(() => {
     _ = gloss("confirm garden:1.2 wok=work im=TR")

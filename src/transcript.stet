@@ -3,6 +3,7 @@
 import unicode
 import ./kept { are_open, confirmed_in, same_ends }
 import ./refusal { refusal }
+import ./spelling { is_invisible }
 import ./word { Word }
 
 // `opening` is any punctuation that stands alone before the first word, or with no word at all.
@@ -38,6 +39,7 @@ pub fn Transcript.has_confirmed_word(self) -> Bool {
 fn is_punctuation(c: Char) -> Bool {
   c is '.' | ',' | ';' | ':' | '!' | '?' | '…' | '-' | '–' | '—' | '/' | '*'
     or c is '"' | '“' | '”' | '„' | '«' | '»' | '(' | ')' | '[' | ']'
+    or is_invisible(c)
 }
 
 // The line as it was transcribed, with single spaces.

@@ -58,6 +58,11 @@ python3 -c 'print("na" * 100000)' > long.txt
 expect '1 word' add long long.txt
 expect '\*\*\*' show long
 
+# So is one whose spaces have no width.
+python3 -c 'import sys; sys.stdout.buffer.write("na\u200b".encode() * 100000)' > pasted.txt
+expect '1 word' add pasted pasted.txt
+expect '^ *2  nana' unknown
+
 # It doesn't widen every other row of a list.
 expect 'long:1.1' unknown
 test "$(wc -c < out)" -lt 2000000 || { echo "unknown printed $(wc -c < out) bytes"; exit 1; }
