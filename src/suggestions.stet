@@ -9,13 +9,6 @@ pub type Reading = unknown | suggested(parts: List<Part>, has_rivals: Bool) | co
 
 // `candidates` are those for the word's form, best first.
 pub fn Reading.of(word: Word, candidates: [Candidate]) -> Reading {
-  // Turning some analyses down never hides another that fits the word.
-  claim if word.decision is :turned_down(analyses) and result is :unknown {
-    every candidate in candidates {
-      if cut(word.spelling, candidate.entries) is some(parts) { analyses.has(entries_of(parts)) }
-    }
-  }
-
   match word.decision {
     :confirmed(parts) => :confirmed(parts)
     :rejected => :unknown
@@ -45,7 +38,7 @@ pub fn Reading.mark(self) -> Str {
 pub type Suggestions { by_form: Map<Text, List<Candidate>> }
 
 pub fn Suggestions.of(texts: [Transcript]) -> Suggestions {
-  // No word is passed over, unless it's confirmed or was rejected outright.
+  // No word is passed over, unless it's confirmed or barred from all suggestions.
   claim every text in texts {
     every line in text.lines {
       every word in line.words {
@@ -88,6 +81,15 @@ pub fn Suggestions.reading(self, word: Word) -> Reading {
   claim if result is :suggested(parts, _) {
     word.decision is :open
       or (word.decision is :turned_down(analyses) and not analyses.has(entries_of(parts)))
+  }
+
+  // Turning some analyses down never hides another that fits the word.
+  claim if result is :unknown
+      and word.decision is :turned_down(analyses)
+      and @by_form.get(form_of(word.spelling)) is some(candidates) {
+    every candidate in candidates {
+      if cut(word.spelling, candidate.entries) is some(parts) { analyses.has(entries_of(parts)) }
+    }
   }
 
   if word.takes_suggestions() and @by_form.get(form_of(word.spelling)) is some(candidates) {
