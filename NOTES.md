@@ -1,11 +1,11 @@
 # Notes
 
 ## Open questions
-- **What if a word that has turned analyses down is rejected again while `why` lists none?** Nothing
-  changes, so another analysis can still be suggested. "Nothing to turn down, now or earlier" is
-  read as nothing at either time. The alternative is that the word then gets no suggestion at all.
-- **Should invisible characters be ignored in glosses too?** Only words and forms are named, so a
-  gloss is still compared and printed exactly. The alternative is to drop them as it's typed.
+- **Is a faulty answer passed over when it's repeated?** No, it's listed each time that it's
+  written, since each copy has to be mended. The alternative is to list only the first.
+- **Should an answer under a wrong or outdated heading be checked for other faults too?** It isn't,
+  and it doesn't count as an earlier answer. Its word isn't known, and the other reasons would quote
+  it, though it may come from a private text's sheet. So mending a heading can bring out more faults.
 
 ## Rules that must always hold
 1. The parts of a word always join back into the word exactly as I transcribed it, invisible
@@ -20,6 +20,9 @@
 7. A command changes only the words, lines or texts that I asked it to.
 8. A word is never suggested an analysis that I turned down for it, while that rejection stands.
 9. A rejection is never evidence, and changes how no other word reads.
+10. A sheet confirms all of my answers, just as written, or none, and decides no other word. Read
+    back untouched, it changes nothing.
+11. A sheet, however old, never changes a confirmed word.
 
 ## Other rules
 - A private text's sentences are secret, but the meanings of its words aren't. Its analyses feed
@@ -34,7 +37,7 @@
 - Matching ignores capitals, whether an accent was typed as a separate character, and whether an
   apostrophe is curled, either way. The ʻokina `ʻ` is a letter of its own. Accents and tone marks do
   tell words apart, and can't be parted from their letter. Greek `ς` doesn't match `Σ`. Glosses are
-  compared exactly.
+  compared exactly, invisible characters and all.
 - An invisible character takes no column in an aligned text, not even a soft hyphen. One between a
   letter and its accent doesn't part them.
 - A word that was saved with an invisible character at its edge keeps that spelling, so `retype`
@@ -54,7 +57,8 @@
 - Two analyses are the same only if all their entries are. Changing an entry doesn't change the
   analyses that were turned down. A word that has turned down all five in `why`'s list isn't offered
   a sixth until that gets into the list.
-- Rejecting a word that's barred from all suggestions leaves it barred.
+- Rejecting a word that's barred from all suggestions leaves it barred. Rejecting a word again while
+  `why` lists nothing changes nothing.
 - A word counts as changed if its suggestion gains its first rival or loses its last, so that its
   mark goes between `?` and `??`. Accepting or withdrawing the analysis that it shows doesn't count.
 - In a list, a row whose name, form or entry is over 80 columns wide isn't lined up with the rest.
@@ -65,6 +69,15 @@
   if any word between them is confirmed. If a repeated word could be matched from either end, the
   start wins. Empty `--words` leave the line blank, since a line can't be removed.
 - If `join` would misspell any word, as when some have a hyphen, it changes none.
+- On a sheet, a heading begins with `TEXT:LINE` and a row with `LINE.WORD`, numbered from 1. A mark
+  only counts if it stands alone, just after the numbers. A form may have `=` in it or be empty, so
+  `1.3 a=b=` and `1.3 =` are both skipped.
+- A skipped row, or a heading of the right text with no answer under it, isn't compared with the
+  text. An answer that would be passed over still needs its own line's heading, up to date.
+- A heading is compared with its line as that would be split into words today, so a word that was
+  saved with an invisible character at its edge doesn't put it out of date.
+- An answer that `confirm` would refuse, and whose entries differ from an earlier answer's, is
+  listed once for each reason.
 - The exit code is 1 if a command is refused or a file can't be used, 2 for a wrong command line,
   3 if the output was lost, and 141 if its pipe was closed, as by `head`. After 3 or 141, a change
   has still been saved.
