@@ -18,6 +18,7 @@ import ./revision { Revision }
 import ./store { Store }
 import ./suggestions { Suggestions }
 import ./transcript { Line, Name, Transcript, parse_lines }
+import ./worksheet
 
 claim never uses files except [files.read, Store.update]
 
@@ -36,6 +37,7 @@ type Command =
   | accept(places: Operands)  // confirm what's suggested for words, lines or texts
   | reject(word: Text)  // turn down a word's suggestion, and its rivals
   | withdraw(places: Operands)  // take back your decisions about words or lines
+  | sheet(place: Text, Sheet)  // print a worksheet of the unconfirmed words in a text, line or word
   | unknown(Unknown)  // list the unknown forms, commonest first
   | why(word: Text)  // explain a word's suggestion, and list its rivals
   | dictionary(Dictionary)  // list the entries that confirmed words use
@@ -61,6 +63,10 @@ data Show {
 
 data Confirm {
   replace: Bool,  // change an analysis that's already confirmed
+}
+
+data Sheet {
+  doubtful: Bool,  // keep just the words that show ?? or ***
 }
 
 data Unknown {
@@ -123,6 +129,7 @@ fn run(options: Options) -> Text {
   }
 
   claim before listings.show(_, place, _) { names_text(options.command, place.text) }
+  claim before worksheet.print(_, place, _) { names_text(options.command, place.text) }
   claim before dictionary.why(_, place) { names_text(options.command, place.text) }
 
   store = Store { path: options.notebook?.path() else "glosses.json", is_dry_run: options.dry_run }
@@ -145,6 +152,7 @@ fn run(options: Options) -> Text {
       store.update((edit notebook) => commands.reject(edit notebook, parse_place(word)))
     :withdraw(places) =>
       store.update((edit notebook) => commands.withdraw(edit notebook, parse_places(places)))
+    :sheet(place, sheet) => worksheet.print(store.load(), parse_place(place), sheet.doubtful)
     :unknown(unknown) => {
       notebook = store.load()
       excerpts = Excerpts.select(notebook, unknown.text)

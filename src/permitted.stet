@@ -32,7 +32,13 @@ spec fn may_save(command: Command, was: [Transcript], now: [Transcript]) -> Bool
         or every text in was { text.name != name or kept.has_no_confirmed_word(text) })
     :private(name) => kept.marks_only(was, now, name, true)
     :public(name) => kept.marks_only(was, now, name, false)
-    :texts | :show(_, _) | :unknown(_) | :why(_) | :dictionary(_) | :examples(_, _) => false
+    :texts
+      | :show(_, _)
+      | :sheet(_, _)
+      | :unknown(_)
+      | :why(_)
+      | :dictionary(_)
+      | :examples(_, _) => false
   }
 }
 
@@ -42,8 +48,12 @@ spec fn changes_only_there(was: [Transcript], now: [Transcript], typed: [Text]) 
 
 spec fn names_text(command: Command, name: Str) -> Bool {
   match command {
-    :show(typed, _) | :confirm(typed, _, _) | :reject(typed) | :why(typed) | :retype(typed, _) =>
-      is_in_text(typed, name)
+    :show(typed, _)
+      | :sheet(typed, _)
+      | :confirm(typed, _, _)
+      | :reject(typed)
+      | :why(typed)
+      | :retype(typed, _) => is_in_text(typed, name)
     :accept(places) | :withdraw(places) => any typed in places { is_in_text(typed, name) }
     :correct(_, _, scope) | :divide(_, _, scope) | :join(_, _, scope) => any typed in scope.at {
       is_in_text(typed, name)

@@ -48,7 +48,7 @@ pub fn Word.turned_down(self) -> List<Analysis> {
   if @decision is :turned_down(analyses) { analyses } else { [] }
 }
 
-fn Word.offered(self) -> List<Analysis> {
+pub fn Word.offered(self) -> List<Analysis> {
   if @decision is :rejected | :confirmed(_) { return [] }
   @listed.filter(analysis => not @turned_down().has(analysis))
 }

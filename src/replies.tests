@@ -155,6 +155,27 @@ pub fn why(book: Book, word: Word) -> List<Text> {
   })
 }
 
+fn sheet_rows(word: Word, only_doubtful: Bool) -> List<Text> {
+  if shown(word) is none { return ["{numbers([word])} {form_of(word.spelling)}="] }
+  if only_doubtful and not word.has_rivals() { return [] }
+  mark = if word.has_rivals() { "??" } else { "?" }
+  word.offered().map(analysis => "{numbers([word])} {mark} {notation(analysis)}")
+}
+
+// All that `sheet` prints, for a text whose lines all have this translation.
+pub fn sheet(book: Book, place: Place, only_doubtful: Bool, translation: Str) -> Text {
+  var blocks = List<Text>()
+  for line, words in book.words_in([place]).group_by(word => word.line) {
+    rows = words.flat_map(word => sheet_rows(word, only_doubtful))
+    if rows.is_empty() { continue }
+    written = book.words_in([Place { text: place.text, line }]).map(word => word.spelling).join(" ")
+    blocks.push("{place.text}:{line} {written}\n> {translation}\n{rows.join("\n")}\n")
+  }
+
+  if blocks.is_empty() { return "" }
+  "{if book.texts.has((place.text, true)) { "# private\n" } else { "" }}{blocks.join("\n")}"
+}
+
 // The words of the text that's named, or else of every public one.
 fn listed_words(book: Book, name: Text?) -> List<Word> {
   book.words.filter(

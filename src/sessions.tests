@@ -300,11 +300,21 @@ fn look(edit rng: Rng, book: Book) {
   }
 }
 
+fn print_sheet(edit rng: Rng, book: Book) {
+  if book.words.is_empty() { return }
+  place = draw_places(edit rng, book.words)[0]
+  only_doubtful = rng.below(2) == 0
+  sheet = replies.sheet(book, place, only_doubtful, story(place.text).own_letter)
+  expect run(book, "sheet {typed(place)} {flag("--doubtful", only_doubtful)}")
+    == CommandResult { exit_code: 0, stdout: sheet }
+}
+
 pub fn play(seed: u64) {
   var rng = random.new(seed), book = Book {}
   for text in Story.all { take_step(edit book, add_request(text, text is :rite)) }
   for _ in 0..steps_per_session {
     take_step(edit book, draw_request(edit rng, book))
     look(edit rng, book)
+    if rng.below(3) == 0 { print_sheet(edit rng, book) }
   }
 }

@@ -1,5 +1,5 @@
 // How each word reads at present: as it was confirmed, as it's suggested, or not at all.
-import ./analysis { Part, cut, entries_of, joined }
+import ./analysis { Entry, Part, cut, entries_of, joined }
 import ./evidence { Candidate, Evidence }
 import ./spelling { form_of }
 import ./transcript { Transcript }
@@ -97,4 +97,11 @@ pub fn Suggestions.reading(self, word: Word) -> Reading {
   }
 
   Reading.of(word, [])
+}
+
+// The analyses that `why` lists for a suggested word, less those that it has turned down.
+pub fn Suggestions.offered(self, word: Word) -> List<List<Entry>> {
+  @by_form[form_of(word.spelling)]
+    .map(candidate => candidate.entries)
+    .filter(entries => not word.has_turned_down(entries))
 }
