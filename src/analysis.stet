@@ -44,6 +44,8 @@ pub fn parse_entry(typed: Str) -> Entry {
   fail refusal("write {typed} as FORM=GLOSS, as in wok=work")
 }
 
+pub fn parse_entries(typed: [Text]) -> List<Entry> { typed.map(entry => parse_entry(entry)) }
+
 pub spec fn joined(parts: [Part]) -> [u8] { parts.flat_map(part => part.spelling.bytes) }
 
 // True if the parts, put end to end, are the spelling byte for byte. This is run on each saved word
@@ -82,6 +84,11 @@ pub fn cut(spelling: Str, entries: [Entry]) -> List<Part>? {
   }
 
   if start == spelling.size { parts } else { none }
+}
+
+// What to tell the linguist when `cut` returns none.
+pub fn misspelling(spelling: Str, entries: [Entry]) -> Text {
+  "the parts {notation(entries)} don't join up to spell {spelling}"
 }
 
 // Returns how many bytes at the start of `spelling` have this form. A letter keeps its accents, and

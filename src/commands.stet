@@ -1,6 +1,7 @@
 // The commands that change the notebook. Each returns what to tell the linguist.
 import ./aligned { Layout, default_width }
 import ./analysis { Entry, entries_of, notation }
+import ./answers { read_answers }
 import ./changes { Snapshot, reporting, still_confirmed, tells_of_affected, tells_of_analysis }
 import ./kept {
   changes_only_places, confirms_nothing, has_no_confirmed_word, keeps_confirmed, marks_only,
@@ -98,6 +99,23 @@ pub fn accept(edit notebook: Notebook, places: [Place]) -> Text {
   report = reporting(edit notebook, names(places), (edit book) => accepted = book.accept(addresses))
   if accepted.is_empty() { fail refusal("there's no suggestion there to accept") }
   accepted.map(at => confirmation(notebook, at)).join("") + report
+}
+
+pub fn fill(edit notebook: Notebook, name: Text, sheet: Str) -> Text {
+  answers = read_answers(notebook, name, sheet)
+  var confirmed = List<Address>()
+  report = reporting(edit notebook, [name], (edit book) => {
+    for answer in answers {
+      if not book.word(answer.at).is_confirmed() {
+        book.confirm(answer.at, answer.entries, false)
+        confirmed.push(answer.at)
+      }
+    }
+  })
+
+  if confirmed.is_empty() { return "Nothing new to confirm.\n" }
+  confirmed.sort_by(at => (at.line, at.word))
+  confirmed.map(at => confirmation(notebook, at)).join("") + report
 }
 
 fn names(places: [Place]) -> List<Text> {

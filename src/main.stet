@@ -5,7 +5,8 @@ import cli
 import io
 import system
 import ./aligned { Layout, default_width }
-import ./analysis { Entry, parse_entry, parse_gloss }
+import ./analysis { parse_entries, parse_entry, parse_gloss }
+import ./answers { FaultySheet }
 import ./changes
 import ./commands
 import ./dictionary
@@ -17,7 +18,7 @@ import ./refusal { Refusal, refusal }
 import ./revision { Revision }
 import ./store { Store }
 import ./suggestions { Suggestions }
-import ./transcript { Line, Name, Transcript, parse_lines }
+import ./transcript { Name, Transcript, parse_lines }
 import ./worksheet
 
 claim never uses files except [files.read, Store.update]
@@ -38,6 +39,7 @@ type Command =
   | reject(word: Text)  // turn down a word's suggestion, and its rivals
   | withdraw(places: Operands)  // take back your decisions about words or lines
   | sheet(place: Text, Sheet)  // print a worksheet of the unconfirmed words in a text, line or word
+  | fill(text: Text, file: cli.FileOrDash)  // confirm all the answers on a worksheet, or none
   | unknown(Unknown)  // list the unknown forms, commonest first
   | why(word: Text)  // explain a word's suggestion, and list its rivals
   | dictionary(Dictionary)  // list the entries that confirmed words use
@@ -135,7 +137,8 @@ fn run(options: Options) -> Text {
   store = Store { path: options.notebook?.path() else "glosses.json", is_dry_run: options.dry_run }
   match options.command {
     :add(name, file, add) => {
-      text = Transcript { name, is_private: add.private, lines: read_transcript(file.path()) }
+      lines = parse_lines(read_utf8(file.path(), "transcript"))
+      text = Transcript { name, is_private: add.private, lines }
       store.update(may_create: true, (edit notebook) => commands.add(edit notebook, text))
     }
     :texts => listings.texts(store.load())
@@ -153,6 +156,10 @@ fn run(options: Options) -> Text {
     :withdraw(places) =>
       store.update((edit notebook) => commands.withdraw(edit notebook, parse_places(places)))
     :sheet(place, sheet) => worksheet.print(store.load(), parse_place(place), sheet.doubtful)
+    :fill(name, file) => {
+      sheet = read_utf8(file.path(), "sheet")
+      store.update((edit notebook) => commands.fill(edit notebook, name, sheet))
+    }
     :unknown(unknown) => {
       notebook = store.load()
       excerpts = Excerpts.select(notebook, unknown.text)
@@ -186,9 +193,8 @@ fn revise(store: Store, revision: Revision, scope: Revise) -> Text {
   store.update((edit notebook) => commands.revise(edit notebook, revision, parse_places(scope.at)))
 }
 
-fn read_transcript(path: Path?) -> List<Line> {
-  source = io.reader_or_stdin(path).read_all()
-  parse_lines(source.utf8() else fail refusal("the transcript isn't UTF-8"))
+fn read_utf8(path: Path?, kind: Str) -> Text {
+  io.reader_or_stdin(path).read_all().into_text() else fail refusal("the {kind} isn't UTF-8")
 }
 
 fn parse_places(typed: [Text]) -> List<Place> {
@@ -201,13 +207,18 @@ fn parse_places(typed: [Text]) -> List<Place> {
   typed.map(place => parse_place(place))
 }
 
-fn parse_entries(typed: [Text]) -> List<Entry> { typed.map(entry => parse_entry(entry)) }
-
 fn main() -> u8 {
   options = cli.read<Options>("gloss") catch e { return cli.report(e) }
   output = run(options) catch e {
     return match e {
       Refusal(refused) => io.report(1, "gloss: {system.unquoted_line(refused.message)}")
+      FaultySheet(sheet) => {
+        for fault in sheet.faults {
+          Log.line("gloss: sheet line {fault.sheet_line}: {system.unquoted_line(fault.reason)}")
+        }
+
+        1
+      }
       io.Error(failure) => io.report(1, "gloss: {failure}")
     }
   }

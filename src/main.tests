@@ -702,6 +702,103 @@ test "a private text's sheet says so, unless it has no rows" with scenarios {
   })
 }
 
+test "a sheet that's empty or untouched confirms nothing" with scenarios {
+  with_work_to_do(() => {
+    saved = read_file("glosses.json")
+    name = each("b", "rite")
+    expect gloss("fill {name} -", "") == "Nothing new to confirm."
+    expect gloss("fill {name} -", gloss("sheet {name}")) == "Nothing new to confirm."
+    expect read_file("glosses.json") == saved
+  })
+}
+
+test "an old sheet never changes a confirmed word" with scenarios {
+  with_work_to_do(() => {
+    sheet = "b:1 Em kukim kaukau.\n1.1 em=3SG\n1.2 kuk=cook im=TR\n"
+    _ = gloss("confirm b:1.2 kuk=burn im=TR")
+    expect refused("fill b -", sheet)
+      == "sheet line 3: kukim is already confirmed as kuk=burn im=TR. To change it, use confirm --replace"
+    expect gloss("fill b -", sheet.replace("kuk=cook", "Kuk-=burn")) == "Confirmed b:1.1: em=3SG"
+  })
+}
+
+test "every fault in a sheet is listed, in order, and no answer is confirmed" with scenarios {
+  with_work_to_do(() => {
+    sheet = """
+      b:1 Em kukim kaukau.
+      1.1 em=3SG
+      1.2 kuk=cook im=TR
+      1.2 kuk=burn im=TR
+
+      b:3 "Painim em," wok.
+      3.1 pan=find im=TR
+      3.1 pin=find im=TR
+      Ask again on Friday
+      3.2 em
+      3.4 em=3SG
+      1.1 em=3SG
+      b:1 em kukim kaukau
+      1.2 kuk=cook im=TR
+      b:9 Em.
+      9.1 em=3SG
+      """
+    expect refused("fill b -", sheet).replace("\ngloss: ", "\n") == """
+      sheet line 4: 1.2 was answered above as kuk=cook im=TR
+      sheet line 7: the parts pan=find im=TR don't join up to spell Painim
+      sheet line 8: the parts pin=find im=TR don't join up to spell Painim
+      sheet line 8: 3.1 was answered above as pan=find im=TR
+      sheet line 9: this is neither a heading nor a row
+      sheet line 10: write em as FORM=GLOSS, as in wok=work
+      sheet line 11: b:3 has only 3 words
+      sheet line 12: this answer isn't under the heading of b:1
+      sheet line 14: 1.2 was answered above as kuk=burn im=TR
+      sheet line 16: b has only 3 lines
+      """
+  })
+}
+
+test "a heading has to have just its line's words, if there's an answer under it" with scenarios {
+  with_work_to_do(() => {
+    if each(false, true) { _ = gloss("accept b:1.1") }
+    words = each("Em i kukim kaukau.", "Em kukim", "Em kaukau kukim", "Em kukím kaukau", "")
+    sheet = "b:1 {words}\n> She roasts sweet potato.\n1.1 ? em=3SG\n"
+    expect gloss("fill b -", sheet) == "Nothing new to confirm."
+    expect refused("fill b -", sheet.replace("? ", ""))
+      == "sheet line 3: b:1 no longer has the words in its heading"
+  })
+}
+
+test "a private text's sheet isn't quoted when it's read into another text" with scenarios {
+  with_work_to_do(() => {
+    sheet = "# private\nrite:1 Em kuk.\n1.2 kuk=burn\n1.1 em\nEm kuk.\n"
+    expect refused("fill b -", sheet).replace("\ngloss: ", "\n") == """
+      sheet line 2: this heading names a text other than b
+      sheet line 3: this answer isn't under the heading of b:1
+      sheet line 4: this answer isn't under the heading of b:1
+      sheet line 5: this is neither a heading nor a row
+      """
+  })
+}
+
+test "a sheet is refused for a missing text, or from a bad file" with scenarios {
+  with_texts(() => {
+    expect refused("fill river -") == "there's no text called river"
+    expect refused("fill garden nothing.txt") == "\"nothing.txt\": no such file or folder"
+    write_file("latin1.txt", [u8('#'), 0xe9])
+    expect refused("fill garden latin1.txt") == "the sheet isn't UTF-8"
+  })
+}
+
+test "a sheet of words that were saved with invisible characters reads back" with scenarios {
+  spellings = [`\u2060`, `wok.\u2060`, `\ufeffem`, "a=b"]
+  with_saved_words(spellings.map(spelling => `{"spelling":"` + spelling + `"}`), () => {
+    sheet = gloss("sheet a")
+    expect sheet.lines()[1..] == ["1.1 =", "1.2 wok.=", "1.3 em=", "1.4 a=b="]
+    expect gloss("fill a -", sheet) == "Nothing new to confirm."
+    expect gloss("fill a -", "{sheet}X").starts_with("Confirmed a:1.4: a=b=X")
+  })
+}
+
 test "a generated session agrees with a plain model of the notebook" (seed: u64) with scenarios {
   set_time_limit(120s)
   with_no_notebook(() => sessions.play(seed))

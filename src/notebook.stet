@@ -1,6 +1,6 @@
 // All that's saved: the texts, with the linguist's decision about each word.
 import json { Json }
-import ./analysis { Entry, entries_of, notation }
+import ./analysis { Entry, entries_of, misspelling }
 import ./evidence { Evidence }
 import ./kept {
   changes_only_addresses, changes_only_word, is_in, keeps_confirmed, marks_only, removes_only,
@@ -120,9 +120,7 @@ pub fn Notebook.confirm(edit self, at: Address, entries: [Entry], may_replace: B
     fail refusal("{word.spelling} is already confirmed there. To change it, add --replace")
   }
 
-  if not word.confirm(entries) {
-    fail refusal("the parts {notation(entries)} don't join up to spell {word.spelling}")
-  }
+  if not word.confirm(entries) { fail refusal(misspelling(word.spelling, entries)) }
 }
 
 // Confirms the words that have a suggestion, and returns their addresses. The suggestions are all

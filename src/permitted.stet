@@ -20,6 +20,8 @@ spec fn may_save(command: Command, was: [Transcript], now: [Transcript]) -> Bool
       and kept.keeps_confirmed(was, now)
       and kept.confirms_nothing(was, now)
     :withdraw(typed) => changes_only_there(was, now, typed) and kept.confirms_nothing(was, now)
+    :fill(name, _) =>
+      kept.changes_only_places(was, now, [Place { text: name }]) and kept.keeps_confirmed(was, now)
     :correct(entry, _, scope) | :divide(entry, _, scope) => parse_entry(entry) returns revised
       and kept.revises_only(was, now, [revised])
       and (scope.at.is_empty() or changes_only_there(was, now, scope.at))
@@ -58,6 +60,7 @@ spec fn names_text(command: Command, name: Str) -> Bool {
     :correct(_, _, scope) | :divide(_, _, scope) | :join(_, _, scope) => any typed in scope.at {
       is_in_text(typed, name)
     }
+    :fill(text, _) => text == name
     :unknown(scope) => scope.text == name
     :dictionary(scope) => scope.text == name
     :examples(_, scope) => scope.text == name

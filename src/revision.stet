@@ -1,5 +1,5 @@
 // A change to the dictionary, which the confirmed words that use the old entries then follow.
-import ./analysis { Entry, Gloss, cut, notation }
+import ./analysis { Entry, Gloss, cut, misspelling }
 import ./refusal { refusal }
 
 // Wherever `from` comes in a word, side by side, `to` takes its place.
@@ -31,9 +31,7 @@ fn check_parts(whole: Entry, parts: [Entry]) {
     fail refusal("give two parts or more after {whole.notation()}")
   }
 
-  if cut(whole.form, parts) is none {
-    fail refusal("the parts {notation(parts)} don't join up to spell {whole.form}")
-  }
+  if cut(whole.form, parts) is none { fail refusal(misspelling(whole.form, parts)) }
 }
 
 // Returns none if the analysis doesn't use the old entries.

@@ -1,0 +1,61 @@
+// What one line of a filled-in worksheet is, going by that line alone.
+import unicode
+import ./place { Place, parse_place }
+import ./spelling { form_of }
+import ./transcript { parse_line }
+
+// The numbers count from 1, as they're typed.
+pub data Heading { text: Text, line: Int, forms: List<Text> }
+pub data Row { line: Int, word: Int, entries: List<Text> }
+
+pub type SheetLine = skipped | heading(Heading) | answer(Row) | unreadable
+
+pub fn SheetLine.of(typed: Str) -> SheetLine {
+  fields = unicode.words(typed)
+  first = fields.first() else return :skipped
+  if first.starts_with("#") or first.starts_with(">") { return :skipped }
+
+  // A row's numbers are a place without its text.
+  is_heading = first.has(':')
+  place = parse_place(if is_heading { first } else { ":{first}" }) catch _ { return :unreadable }
+  line = place.line else return :unreadable
+  rest = fields[1..]
+  match (is_heading, place.word) {
+    (true, none) => :heading(Heading { text: place.text, line, forms: forms_in(rest.join(" ")) })
+    (false, some(_)) if is_unanswered(rest) => :skipped
+    (false, some(word)) => :answer(Row { line, word, entries: rest.map(entry => copy entry) })
+    else => :unreadable
+  }
+}
+
+// `fields` are what follows a row's numbers.
+fn is_unanswered(fields: [Str]) -> Bool {
+  fields is [] | ["?" | "??", ..] or (fields is [form] and form.ends_with("="))
+}
+
+pub fn forms_in(utterance: Str) -> List<Text> {
+  parse_line(utterance).words.map(word => form_of(word.spelling))
+}
+
+test "comments, translations and rows with no answer are skipped" {
+  expect SheetLine.of(each("", " \t", "#1.1 em=3SG", " > 1.1 em=3SG")) is :skipped
+  expect SheetLine.of("1.2 {each("", "?", "? em=3SG", "?? a=b c=d", "em=", "a=b=", "=")}")
+    is :skipped
+}
+
+test "any other row is an answer, even a mistaken one" {
+  typed = each("em=3SG", "kuk=cook im=TR", "em", "?em=3SG", "??? em=3SG", "em=3SG ?", "kuk= im=")
+  expect SheetLine.of("\t12.3\u{a0} {typed} ")
+    == :answer(Row { line: 12, word: 3, entries: typed.words().map(entry => copy entry) })
+}
+
+test "a heading has its words' forms, even if its text is named like a row" {
+  expect SheetLine.of("1.2:3  “Em, — wo\u{ad}kim!”")
+    == :heading(Heading { text: "1.2", line: 3, forms: ["em", "wokim"] })
+}
+
+test "a line that begins with anything else can't be read" {
+  first =
+    each("b", "b:", "b:0", "b:1.2", "1", "1.", "0.1", "1.2.3", "1.2?", "1.99999999999999999999")
+  expect SheetLine.of("{first} em=3SG") is :unreadable
+}
