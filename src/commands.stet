@@ -103,6 +103,7 @@ pub fn accept(edit notebook: Notebook, places: [Place]) -> Text {
 
 pub fn fill(edit notebook: Notebook, name: Text, sheet: Str) -> Text {
   answers = read_answers(notebook, name, sheet)
+  known = notebook.entries()
   var confirmed = List<Address>()
   report = reporting(edit notebook, [name], (edit book) => {
     for answer in answers {
@@ -115,7 +116,13 @@ pub fn fill(edit notebook: Notebook, name: Text, sheet: Str) -> Text {
 
   if confirmed.is_empty() { return "Nothing new to confirm.\n" }
   confirmed.sort_by(at => (at.line, at.word))
-  confirmed.map(at => confirmation(notebook, at)).join("") + report
+  confirmations = confirmed.map(at => confirmation(notebook, at)).join("")
+  confirmations + new_entries(notebook, confirmed, known) + report
+}
+
+fn new_entries(notebook: Notebook, confirmed: [Address], known: Set<Entry>) -> Text {
+  fresh = Set.of(confirmed.flat_map(at => notebook.word(at).entries())).difference(known)
+  if fresh.is_empty() { "" } else { "New entries: {notation(fresh.keys())}\n" }
 }
 
 fn names(places: [Place]) -> List<Text> {

@@ -702,6 +702,60 @@ test "a private text's sheet says so, unless it has no rows" with scenarios {
   })
 }
 
+test "a filled-in sheet confirms its answers, and can be read back again" with scenarios {
+  with_work_to_do(() => {
+    sheet = """
+      \u{feff}# Checked on Friday
+      b:3 painim em wok
+        3.1\tPain=find  im=TR
+      3.2
+      3.3 wok=work
+
+      b:1 Em kukim kaukau.
+      > She roasts sweet potato.
+      1.1 ? em=3SG
+      1.2 ?? kuk=cook im=TR
+      1.2 kuk=burn im=TR
+      1.3 kaukau=
+      1.3 kaukau=sweet.potato
+      1.3 kaukau=sweet.potato
+      """
+    write_file("b.sheet", "{sheet}\n".replace("\n", "\r\n"))
+    reply = """
+      Confirmed b:1.2: kuk=burn im=TR
+      Confirmed b:1.3: kaukau=sweet.potato
+      Confirmed b:3.1: pain=find im=TR
+      Confirmed b:3.3: wok=work
+      New entries: kaukau=sweet.potato pain=find
+      b: 1 word changed
+        ??kuk=cook im=TR  →  kuk=burn im=TR  at 1.2
+      rite (private): 1 word changed, in line 2
+      New suggestions: 1 in rite (private).
+      """
+    expect gloss("fill b b.sheet --dry-run") == "{reply}\nThis was a dry run, so nothing was saved."
+    expect gloss("fill b b.sheet") == reply
+    expect gloss("fill b b.sheet") == "Nothing new to confirm."
+    expect gloss("sheet b") == """
+      b:1 Em kukim kaukau.
+      > She roasts sweet potato.
+      1.1 ? em=3SG
+
+      b:3 "Painim em," wok.
+      3.2 ? em=3SG
+      """
+  })
+}
+
+test "a new entry is listed once, however many words use it" with scenarios {
+  with_no_notebook(() => {
+    _ = gloss("add a -", "wara-wara wara wara")
+    expect gloss(
+      "fill a -",
+      "a:1 wara-wara wara wara\n1.3 wara=watr\n1.2 wara=water\n1.1 wara=water wara=water",
+    ).ends_with("\nNew entries: wara=water wara=watr")
+  })
+}
+
 test "a sheet that's empty or untouched confirms nothing" with scenarios {
   with_work_to_do(() => {
     saved = read_file("glosses.json")

@@ -110,6 +110,18 @@ pub fn Notebook.word(self, at: Address) -> read Word {
   @texts[at.text].lines[at.line].words[at.word]
 }
 
+// The entries that confirmed words use, even in private texts.
+pub fn Notebook.entries(self) -> Set<Entry> {
+  var used = Set<Entry>()
+  for text in @texts {
+    for line in text.lines {
+      for word in line.words { used.extend(word.entries()) }
+    }
+  }
+
+  used
+}
+
 pub fn Notebook.confirm(edit self, at: Address, entries: [Entry], may_replace: Bool) {
   claim changes_only_word(old @texts, @texts, at)
   claim may_replace or keeps_confirmed(old @texts, @texts)

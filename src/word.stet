@@ -1,6 +1,6 @@
 // A word of a text, and what the linguist has decided about it.
 import json { Json }
-import ./analysis { Entry, Part, cut, joined, spell }
+import ./analysis { Entry, Part, cut, entries_of, joined, spell }
 
 // There's no case for a suggestion. Suggestions are worked out afresh from what's confirmed, so
 // they can't go out of date, or be mistaken for evidence.
@@ -26,6 +26,11 @@ pub fn Word.new(before: Str, spelling: Str, after: Str) -> Word { Word { before,
 pub fn Word.written(self) -> Text { "{@before}{@spelling}{@after}" }
 
 pub fn Word.is_confirmed(self) -> Bool { @decision is :confirmed(_) }
+
+// A word uses no entries until it's confirmed.
+pub fn Word.entries(self) -> List<Entry> {
+  if @decision is :confirmed(parts) { entries_of(parts) } else { [] }
+}
 
 pub fn Word.takes_suggestions(self) -> Bool { @decision is :open | :turned_down(_) }
 
