@@ -485,6 +485,7 @@ test "changing an analysis reports the texts that it affects, and what's left as
 fn with_undivided_entry(scene: fn()) {
   with_texts(() => {
     _ = gloss("add house -", "Wokim haus.")
+    write_file("house.sheet", "house:1 Wokim haus.\n1.1 wok=work im=TR\n1.2 haus=house\n")
     _ = gloss("confirm garden:1.2 wokim=make")
     _ = gloss("confirm garden:2.2 kuk=cook")
     _ = gloss("accept rite")
@@ -858,11 +859,17 @@ test "a generated session agrees with a plain model of the notebook" (seed: u64)
   with_no_notebook(() => sessions.play(seed))
 }
 
+test "a generated session with worksheets agrees with it too" (seed: u64) with scenarios {
+  set_time_limit(120s)
+  with_no_notebook(() => sessions.play(seed, has_sheets: true))
+}
+
 table Change | arguments: Str {
   add        | "add new garden.txt"
   private    | "private garden"
   confirm    | "confirm garden:1.2 wokim=build --replace"
   accept     | "accept house"
+  fill       | "fill house house.sheet"
   reject     | "reject house:1.1"
   divide     | "divide wokim=make wok=work im=TR"
   retype     | "retype garden:1 --words 'Em i wokim gaden.'"

@@ -21,10 +21,17 @@ pub data Word {
 // Each text's name and whether it's private, and all their words in order.
 pub data Book { texts: List<(Text, Bool)> = [], words: List<Word> = [] }
 
+pub type SheetLine =
+  | heading(Place, spellings: List<Text>)
+  | answer(line: Int, number: Int, Analysis)
+  | skipped(Text)
+  | stray(Text)
+
 pub type Request =
   | add(name: Text, is_private: Bool, lines: List<Text>)
   | confirm(Place, Analysis, may_replace: Bool)
   | accept(List<Place>)
+  | fill(name: Text, List<SheetLine>)
   | reject(Place)
   | withdraw(List<Place>)
   | revise(from: Analysis, to: Analysis, at: List<Place>)
@@ -89,6 +96,7 @@ pub fn Book.after(self, request: Request) -> Book {
     :add(name, is_private, lines) => book.add(name, is_private, lines)
     :confirm(place, analysis, may_replace) => book.confirm(place, analysis, may_replace)
     :accept(places) => book.accept(places)
+    :fill(name, sheet) => book.fill(name, sheet)
     :reject(place) => book.reject(place)
     :withdraw(places) => book.withdraw(places)
     :revise(from, to, at) => book.revise(from, to, at)
@@ -135,6 +143,62 @@ fn Book.accept(edit self, places: [Place]) {
       word.decision = :confirmed(analysis)
     }
   }
+}
+
+fn Book.fill(edit self, name: Text, sheet: [SheetLine]) {
+  if not @texts.any(text => text.0 == name) { fail refused("there's no text called {name}") }
+  var faults = List<Text>()
+  for at, line in sheet {
+    for reason in @faults(name, sheet[..at], line) { faults.push("sheet line {at + 1}: {reason}") }
+  }
+
+  if not faults.is_empty() { fail refused(faults.join("\ngloss: ")) }
+  for row in sheet {
+    if row is :answer(line, word, analysis) {
+      @words[@position(Place { text: name, line, word })].decision = :confirmed(analysis)
+    }
+  }
+}
+
+fn Book.faults(self, name: Text, above: [SheetLine], row: SheetLine) -> List<Text> {
+  if row is :stray(_) { return ["this is neither a heading nor a row"] }
+  if row is :heading(place, _) and place.text != name {
+    return ["this heading names a text other than {name}"]
+  }
+
+  :answer(line, number, analysis) = row else return []
+  if @heading_fault(name, line, above) is some(reason) { return [reason] }
+  word = @word(Place { text: name, line, word: number })
+  var reasons = List<Text>()
+  if word.analysis() is some(standing) and standing != analysis {
+    advice = "To change it, use confirm --replace"
+    reasons.push("{word.spelling} is already confirmed as {notation(standing)}. {advice}")
+  } else if not spells(analysis, form_of(word.spelling)) {
+    reasons.push("the parts {notation(analysis)} don't join up to spell {word.spelling}")
+  }
+
+  for at, earlier in above {
+    :answer(l, n, other) = earlier else continue
+    if (l, n) == (line, number)
+        and other != analysis
+        and @heading_fault(name, l, above[..at]) is none {
+      return reasons + ["{line}.{number} was answered above as {notation(other)}"]
+    }
+  }
+
+  reasons
+}
+
+fn Book.heading_fault(self, name: Text, line: Int, above: [SheetLine]) -> Text? {
+  own = Place { text: name, line }
+  if above.last_where(row => row is :heading(_, _)) is some(:heading(place, spellings))
+      and place == own {
+    forms = @words_in([own]).map(word => form_of(word.spelling))
+    if spellings.map(spelling => form_of(spelling)) == forms { return none }
+    return "{name}:{line} no longer has the words in its heading"
+  }
+
+  "this answer isn't under the heading of {name}:{line}"
 }
 
 fn Book.reject(edit self, place: Place) {

@@ -1,6 +1,6 @@
 // What each command has to print, worked out from the plain notebook before and after it. It calls
 // none of the program. Columns aren't lined up here, so compare with `squeezed` output.
-import ./model { Analysis, form_of }
+import ./model { Analysis, Morph, form_of }
 import ./plain { Book, Place, Request, Word, notation }
 
 pub fn squeezed(printed: Str) -> List<Text> {
@@ -96,6 +96,23 @@ fn confirmation(word: Word, analysis: Analysis) -> Text {
   "Confirmed {word.text}:{numbers([word])}: {notation(analysis)}"
 }
 
+fn filled(was: Book, now: Book, name: Text) -> List<Text> {
+  var lines = List<Text>(), fresh = List<Morph>()
+  known = was.examples().flat_map(example => example.1)
+  for (earlier, later) in paired(was, now, name) {
+    if earlier.analysis() is none and later.analysis() is some(analysis) {
+      lines.push(confirmation(later, analysis))
+      for morph in analysis {
+        if not known.has(morph) and not fresh.has(morph) { fresh.push(morph) }
+      }
+    }
+  }
+
+  if lines.is_empty() { return ["Nothing new to confirm."] }
+  if not fresh.is_empty() { lines.push("New entries: {notation(fresh)}") }
+  lines + report(was, now, [Place { text: name }])
+}
+
 // The request wasn't refused. Returns the lines that it prints.
 pub fn reply(request: Request, was: Book, now: Book) -> List<Text> {
   match request {
@@ -109,6 +126,7 @@ pub fn reply(request: Request, was: Book, now: Book) -> List<Text> {
     :accept(places) => was.words_in(places)
         .filter_map(word => confirmation(word, try word.suggestion()))
       + report(was, now, places)
+    :fill(name, _) => filled(was, now, name)
     :reject(place) => {
       word = now.word(place)
       until = if word.decision is :rejected {

@@ -6,7 +6,7 @@ import ./analysis { Part }
 import ./evidence { Evidence }
 import ./model { Analysis, form_of }
 import ./notebook { Notebook }
-import ./plain { Book, Place, Refused, Request, Word, notation }
+import ./plain { Book, Place, Refused, Request, SheetLine, Word, notation }
 import ./replies { reply, squeezed }
 import ./suggestions { Reading, Suggestions }
 
@@ -88,6 +88,44 @@ fn draw_retyping(edit rng: Rng, book: Book, word: Word) -> Request {
   :retype(line, spellings)
 }
 
+// A line's heading, and rows for a few of its words. Their answers are all sound.
+fn draw_block(edit rng: Rng, book: Book, line: Place) -> List<SheetLine> {
+  var words = book.words_in([line])
+  var block: List<SheetLine> = [:heading(line, words.map(word => word.spelling))]
+  rng.shuffle(edit words)
+  for word in words.first_items(rng.below(3)) {
+    form = form_of(word.spelling)
+    unanswered = one_of(edit rng, ["{form}=", "? {form}=eat", "?? {form}=see"])
+    block.push(:skipped("{word.line}.{word.number} {unanswered}"))
+    analysis = word.analysis() else one_of(edit rng, word.listed + [draw_analysis(edit rng, form)])
+    for _ in 0..rng.below(3) { block.push(:answer(word.line, word.number, analysis)) }
+  }
+
+  block
+}
+
+// About half the sheets have slips in them.
+fn draw_sheet(edit rng: Rng, book: Book, name: Text) -> List<SheetLine> {
+  var sheet = one_of(edit rng, [[1, 2], [2, 1]])
+    .flat_map(line => draw_block(edit rng, book, Place { text: name, line }))
+  for _ in 0..one_of(edit rng, [0, 0, 1, 3]) {
+    at = rng.below(sheet.size)
+    word = one_of(edit rng, book.words)
+    if sheet[at] is :answer(line, number, _) {
+      own = book.words_in([Place { text: name, line, word: number }])
+      spelling = one_of(edit rng, own + [word]).spelling
+      sheet.insert(at, :answer(line, number, draw_analysis(edit rng, form_of(spelling))))
+    } else if rng.below(3) == 0 {
+      sheet[at] = :stray(word.spelling)
+    } else {
+      sheet =
+        sheet[..at] + draw_block(edit rng, book, Place { ..word.place(), word: none }) + sheet[at..]
+    }
+  }
+
+  sheet
+}
+
 fn draw_request(edit rng: Rng, book: Book) -> Request {
   // The more texts are missing, the likelier one is to be added.
   if book.texts.size <= rng.below(Story.all.size) or rng.below(40) == 0 {
@@ -139,6 +177,7 @@ fn command_line(request: Request) -> Text {
     :confirm(place, analysis, may_replace) =>
       "confirm {typed(place)} {quoted(analysis)} {flag("--replace", may_replace)}"
     :accept(places) => "accept {all_typed(places)}"
+    :fill(name, _) => "fill {name} -"
     :reject(place) => "reject {typed(place)}"
     :withdraw(places) => "withdraw {all_typed(places)}"
     :revise(from, to, at) =>
@@ -155,14 +194,24 @@ fn revision_line(from: Analysis, to: Analysis) -> Text {
   "correct {quoted(from)} {to[0].1}"
 }
 
+fn typed_line(line: SheetLine) -> Text {
+  match line {
+    :heading(place, spellings) => "{typed(place)} “{spellings.join(", ").upper_ascii()}!”\n"
+    :answer(number, word, analysis) => " {number}.{word}\t{notation(analysis)} \r\n"
+    :skipped(text) | :stray(text) => "{text}\n"
+  }
+}
+
 // Runs a command, and checks that it quotes no private text that its command line doesn't name.
-fn run(book: Book, line: Str, input: Str = "") -> CommandResult {
+// A refusal may repeat the `answers` that were typed for the text that it does name.
+fn run(book: Book, line: Str, input: Str = "", answers: [Text] = []) -> CommandResult {
   result = run_command(line, input: input)
   for (name, is_private) in book.texts {
     letter = story(name).own_letter
     is_named = line.words().any(word => word.cut(':').0 == name)
     if is_private and not is_named and not line.contains(letter) {
-      expect not result.stdout.contains(letter) and not result.stderr.contains(letter)
+      expect not result.stdout.contains(letter)
+      expect result.stderr.words().all(word => not word.contains(letter) or answers.has(word))
     }
   }
 
@@ -170,12 +219,23 @@ fn run(book: Book, line: Str, input: Str = "") -> CommandResult {
 }
 
 fn send(book: Book, request: Request, options: Str = "") -> CommandResult {
-  var input = ""
+  var input = "", answers = List<Text>()
   if request is :add(name, _, lines) {
     for line in lines { input.add("{line}\n> {story(name).own_letter}\n") }
   }
 
-  run(book, "{command_line(request)} {options}", input)
+  if request is :fill(name, sheet) {
+    var is_own_block = false
+    for line in sheet {
+      input.add(typed_line(line))
+      if line is :heading(place, _) { is_own_block = place.text == name }
+      if line is :answer(_, _, analysis) and is_own_block {
+        answers.append(analysis.map(morph => notation([morph])))
+      }
+    }
+  }
+
+  run(book, "{command_line(request)} {options}", input, answers)
 }
 
 // Checking what they did
@@ -300,21 +360,37 @@ fn look(edit rng: Rng, book: Book) {
   }
 }
 
+// Prints a sheet, and reads it back untouched.
 fn print_sheet(edit rng: Rng, book: Book) {
-  if book.words.is_empty() { return }
   place = draw_places(edit rng, book.words)[0]
   only_doubtful = rng.below(2) == 0
   sheet = replies.sheet(book, place, only_doubtful, story(place.text).own_letter)
   expect run(book, "sheet {typed(place)} {flag("--doubtful", only_doubtful)}")
     == CommandResult { exit_code: 0, stdout: sheet }
+
+  saved = read_file("glosses.json")
+  expect run(book, "fill {place.text} -", sheet)
+    == CommandResult { exit_code: 0, stdout: "Nothing new to confirm.\n" }
+  expect read_file("glosses.json") == saved
 }
 
-pub fn play(seed: u64) {
-  var rng = random.new(seed), book = Book {}
+// Reads back a new sheet, and then any of the session's sheets, however old.
+fn work_on_sheets(edit rng: Rng, edit book: Book, edit sheets: List<Request>) {
+  if book.words.is_empty() { return }
+  print_sheet(edit rng, book)
+  name = one_of(edit rng, book.texts).0
+  sheets.push(:fill(name, draw_sheet(edit rng, book, name)))
+  take_step(edit book, sheets[sheets.size - 1])
+  take_step(edit book, one_of(edit rng, sheets))
+}
+
+// Sheets leave fewer words open for the other commands, so not every session has them.
+pub fn play(seed: u64, has_sheets: Bool = false) {
+  var rng = random.new(seed), book = Book {}, sheets = List<Request>()
   for text in Story.all { take_step(edit book, add_request(text, text is :rite)) }
   for _ in 0..steps_per_session {
     take_step(edit book, draw_request(edit rng, book))
     look(edit rng, book)
-    if rng.below(3) == 0 { print_sheet(edit rng, book) }
+    if has_sheets and rng.below(3) == 0 { work_on_sheets(edit rng, edit book, edit sheets) }
   }
 }

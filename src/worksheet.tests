@@ -1,0 +1,36 @@
+import ./analysis { Entry }
+import ./answers { read_answers }
+import ./commands
+import ./transcript { parse_line }
+
+// Most of these mean something on a sheet, or are dropped from a form.
+const characters = "aÉ  =?#>:1.-*’\u{301}\u{338}\u{feff}".char_list()
+
+fn notebook_of(drawn: [u8]) -> Notebook {
+  line = parse_line(drawn.map(at => "{characters[Int(at) % characters.size]}").join(""))
+  var notebook = Notebook()
+  notebook.add(Transcript { name: "1.1", is_private: true, lines: [line, line] })
+  notebook
+}
+
+test "an untouched sheet has no answer and no fault, whatever its words" (drawn: List<u8>) {
+  notebook = notebook_of(drawn)
+  expect read_answers(notebook, "1.1", print(notebook, Place { text: "1.1" }, false)).is_empty()
+}
+
+test "deleting every mark confirms what accept would, whatever the words" (drawn: List<u8>) {
+  var notebook = notebook_of(drawn)
+  for at in notebook.find_words(Place { text: "1.1", line: 1 }) {
+    notebook.confirm(at, [Entry { form: form_of(notebook.word(at).spelling), gloss: "X" }], false)
+  }
+
+  printed = print(notebook, Place { text: "1.1" }, false)
+  expect read_answers(notebook, "1.1", printed).is_empty()
+
+  var accepted = copy notebook
+  _ = accepted.accept(notebook.find_words(Place { text: "1.1" }))
+  chosen = printed.lines()
+    .map(row => if row.starts_with("2.") { row.replace(" ? ", " ") } else { copy row })
+  _ = commands.fill(edit notebook, "1.1", chosen.join("\n"))
+  expect notebook == accepted
+}
