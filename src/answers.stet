@@ -3,7 +3,7 @@ import ./analysis { Entry, cut, entries_of, misspelling, notation, parse_entries
 import ./notebook { Notebook }
 import ./place { Address, Place }
 import ./refusal { refusal }
-import ./sheet_line { Heading, Row, SheetLine, forms_in }
+import ./sheet_line { SheetLine, forms_in }
 import ./word { Word }
 
 // `sheet_line` is the place in the file, counting from 1.
@@ -11,6 +11,9 @@ pub data Answer { sheet_line: Int, at: Address, entries: List<Entry> }
 pub data Fault { sheet_line: Int, reason: Text }
 
 pub data FaultySheet { faults: List<Fault> }
+
+// The rows under one of the text's headings.
+type Block { line: Int, is_outdated: Bool }
 
 // Returns every answer, even those that are to be passed over, or else fails with every fault.
 pub fn read_answers(notebook: Notebook, name: Str, sheet: Str) -> List<Answer> {
@@ -31,23 +34,24 @@ pub fn read_answers(notebook: Notebook, name: Str, sheet: Str) -> List<Answer> {
 fn find_answers(notebook: Notebook, name: Str, lines: [Str]) -> (List<Answer>, List<Fault>) {
   // Each line is split afresh, as its heading is, since an earlier release split words otherwise.
   forms = notebook.texts[notebook.find_text(name)].lines.map(line => forms_in(line.written()))
-  var answers = List<Answer>(), faults = List<Fault>(), nearest: Heading? = none
+  var answers = List<Answer>(), faults = List<Fault>(), block: Block? = none
   for index, typed in lines {
     sheet_line = index + 1
     match SheetLine.of(typed) {
       :skipped => {}
       :unreadable =>
         faults.push(Fault { sheet_line, reason: "this is neither a heading nor a row" })
+      :heading(heading) if heading.text != name => {
+        faults.push(Fault { sheet_line, reason: "this heading names a text other than {name}" })
+        block = none
+      }
       :heading(heading) => {
-        if heading.text != name {
-          faults.push(Fault { sheet_line, reason: "this heading names a text other than {name}" })
-        }
-
-        nearest = heading
+        is_outdated = forms.get(heading.line - 1) is some(current) and current != heading.forms
+        block = Block { line: heading.line, is_outdated }
       }
       :answer(row) => {
         // The heading comes first, so that no row from another text's sheet is ever quoted.
-        check_heading(nearest, name, row.line, forms)
+        check_heading(block, name, row.line)
         at = notebook.find_word(Place { text: name, line: row.line, word: row.word })
         answers.push(Answer { sheet_line, at, entries: parse_entries(row.entries) })
       } catch refused {
@@ -59,14 +63,13 @@ fn find_answers(notebook: Notebook, name: Str, lines: [Str]) -> (List<Answer>, L
   (answers, faults)
 }
 
-// `forms` has those of each line of the text.
-fn check_heading(nearest: Heading?, name: Str, line: Int, forms: [List<Text>]) {
-  if nearest is some(heading) and heading.text == name and heading.line == line {
-    if forms.get(line - 1) is some(current) and current != heading.forms {
-      fail refusal("{name}:{line} no longer has the words in its heading")
-    }
-  } else {
+fn check_heading(block: Block?, name: Str, line: Int) {
+  if block?.line != line {
     fail refusal("this answer isn't under the heading of {name}:{line}")
+  }
+
+  if block?.is_outdated == true {
+    fail refusal("{name}:{line} no longer has the words in its heading")
   }
 }
 

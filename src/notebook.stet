@@ -99,11 +99,10 @@ pub fn Notebook.find_all_words(self, places: [Place]) -> List<Address> {
 }
 
 pub fn Notebook.find_word(self, place: Place) -> Address {
-  if place.word is none {
-    fail refusal("name one word, as in {place.text}:{place.line else 1}.1")
-  }
+  (some(line), some(word)) = (place.line, place.word)
+    else fail refusal("name one word, as in {place.text}:{place.line else 1}.1")
 
-  @find_words(place)[0]
+  Address { text: @find_lines(place).0, line: line - 1, word: word - 1 }
 }
 
 pub fn Notebook.word(self, at: Address) -> read Word {

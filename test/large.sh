@@ -53,6 +53,27 @@ expect '^t4 (private): .* changed, in lines' correct im=TR TRANS
 expect '→ .* i=A m=B' divide im=TRANS i=A m=B
 expect '^Removed t0' remove t0 --force
 
+# Answers every word on a text's sheet, with its first suggestion if it has one.
+answer() {
+  "$PROGRAM" sheet "$1" | awk '!seen[$1]++' | sed -E 's/ \?\?? / /; s/=$/=new/' > answers
+}
+
+expect '^200\.10 ' sheet t5
+mv out untouched
+expect '^Nothing new' fill t5 untouched
+answer t5
+expect '^Confirmed t5:200.10' fill t5 answers
+test -z "$("$PROGRAM" sheet t5)"
+
+# A transcript with no line breaks is one very long line. Not one of its faults is left out.
+python3 -c 'print(*(f"w{n}" for n in range(200000)))' > unbroken.txt
+expect '200,\?000 words' add unbroken unbroken.txt
+answer unbroken
+sed 's/=new/x=new/' answers | "$PROGRAM" fill unbroken - 2> faults && exit 1
+test "$(grep -c '^gloss: sheet line' faults)" = 200000
+expect '^Confirmed unbroken:1.200000' fill unbroken answers
+expect '^Removed' remove unbroken --force
+
 # A transcript with no spaces is one very long word.
 python3 -c 'print("na" * 100000)' > long.txt
 expect '1 word' add long long.txt
