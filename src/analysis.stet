@@ -69,6 +69,9 @@ pub fn spell(parts: [Part], spelling: Str) -> Bool {
 pub fn cut(spelling: Str, entries: [Entry]) -> List<Part>? {
   claim if result is some(parts) { joined(parts) == spelling.bytes }
   claim if result is some(parts) { parts.size == entries.size }
+  claim if result is some(parts) {
+    every at, part in parts { part.gloss == entries[at].gloss }
+  }
 
   // Letters are found among the visible characters, since an invisible one may precede an accent.
   letters = visible(spelling)

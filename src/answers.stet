@@ -1,9 +1,11 @@
 // Finds the answers on a filled-in worksheet, and checks them against the notebook.
 import ./analysis { Entry, cut, entries_of, misspelling, notation, parse_entries }
+import ./kept { is_word_of }
 import ./notebook { Notebook }
 import ./place { Address, Place }
 import ./refusal { refusal }
 import ./sheet_line { SheetLine, forms_in }
+import ./transcript { Transcript }
 import ./word { Word }
 
 // `sheet_line` is the place in the file, counting from 1.
@@ -15,15 +17,49 @@ pub data FaultySheet { faults: List<Fault> }
 // The rows under one of the text's headings.
 type Block { line: Int, is_outdated: Bool }
 
+// These are just the answers that the sheet's lines give, for words of the text of this name.
+spec fn are_answers_in(answers: [Answer], lines: [Str], texts: [Transcript], name: Str) -> Bool {
+  every answer in answers {
+    is_word_of(texts, name, answer.at) and any typed in lines { gives(typed, answer) }
+  }
+    and every typed in lines {
+      SheetLine.of(typed) is not :answer(_) or any answer in answers { gives(typed, answer) }
+    }
+}
+
+spec fn gives(typed: Str, answer: Answer) -> Bool {
+  SheetLine.of(typed) is :answer(row)
+    and row.line == answer.at.line + 1
+    and row.word == answer.at.word + 1
+    and parse_entries(row.entries) returns entries
+    and entries == answer.entries
+}
+
+pub spec fn agree(answers: [Answer]) -> Bool {
+  every one in answers {
+    every other in answers { one.at != other.at or one.entries == other.entries }
+  }
+}
+
+// The word is already confirmed with these entries, or else can be.
+pub spec fn fits(word: Word, entries: [Entry]) -> Bool {
+  if word.decision is :confirmed(parts) {
+    entries_of(parts) == entries
+  } else {
+    cut(word.spelling, entries) is not none
+  }
+}
+
 // Returns every answer, even those that are to be passed over, or else fails with every fault.
 pub fn read_answers(notebook: Notebook, name: Str, sheet: Str) -> List<Answer> {
-  (answers, misread) = find_answers(notebook, name, sheet.lines())
-  refused = answers.filter_map(answer => Fault {
-    sheet_line: answer.sheet_line,
-    reason: try objection(notebook.word(answer.at), answer.entries),
-  })
+  claim if succeeds { are_answers_in(result, sheet.lines(), notebook.texts, name) }
+  claim if succeeds { agree(result) }
+  claim if succeeds {
+    every answer in result { fits(notebook.word(answer.at), answer.entries) }
+  }
 
-  faults = misread + refused + disagreements(answers)
+  (answers, misread) = find_answers(notebook, name, sheet.lines())
+  faults = misread + objections(notebook, answers) + disagreements(answers)
   if not faults.is_empty() {
     fail FaultySheet { faults: faults.sorted_by(fault => fault.sheet_line) }
   }
@@ -32,10 +68,18 @@ pub fn read_answers(notebook: Notebook, name: Str, sheet: Str) -> List<Answer> {
 }
 
 fn find_answers(notebook: Notebook, name: Str, lines: [Str]) -> (List<Answer>, List<Fault>) {
+  claim if succeeds and result.1.is_empty() {
+    are_answers_in(result.0, lines, notebook.texts, name)
+  }
+
   // Each line is split afresh, as its heading is, since an earlier release split words otherwise.
   forms = notebook.texts[notebook.find_text(name)].lines.map(line => forms_in(line.written()))
   var answers = List<Answer>(), faults = List<Fault>(), block: Block? = none
   for index, typed in lines {
+    invariant if faults.is_empty() {
+      are_answers_in(answers, lines[..index], notebook.texts, name)
+    }
+
     sheet_line = index + 1
     match SheetLine.of(typed) {
       :skipped => {}
@@ -73,7 +117,22 @@ fn check_heading(block: Block?, name: Str, line: Int) {
   }
 }
 
+fn objections(notebook: Notebook, answers: [Answer]) -> List<Fault> {
+  claim result.is_empty()
+    == every answer in answers { fits(notebook.word(answer.at), answer.entries) }
+
+  var faults = List<Fault>()
+  for answer in answers {
+    reason = objection(notebook.word(answer.at), answer.entries) else continue
+    faults.push(Fault { sheet_line: answer.sheet_line, reason })
+  }
+
+  faults
+}
+
 fn objection(word: Word, entries: [Entry]) -> Text? {
+  claim (result is none) == fits(word, entries)
+
   if word.decision is :confirmed(parts) {
     if entries_of(parts) == entries { return none }
     confirmed = "{word.spelling} is already confirmed as {notation(entries_of(parts))}"
@@ -85,15 +144,29 @@ fn objection(word: Word, entries: [Entry]) -> Text? {
 
 // A fault for each answer that differs from any earlier one for its word.
 fn disagreements(answers: [Answer]) -> List<Fault> {
+  claim if result.is_empty() { agree(answers) }
+
+  // Each word's first answer, and the first that differs from it.
+  var firsts = Map<Address, List<Entry>>(), rivals = Map<Address, List<Entry>>()
   var faults = List<Fault>()
-  for _, group in answers.group_by(answer => answer.at) {
-    rival = group.find_where(answer => answer.entries != group[0].entries) else continue
-    for answer in group[rival..] {
-      earlier = group[if answer.entries == group[0].entries { rival } else { 0 }]
-      reason = "{answer.at.numbers()} was answered above as {notation(earlier.entries)}"
-      faults.push(Fault { sheet_line: answer.sheet_line, reason })
+  for index, answer in answers {
+    invariant if faults.is_empty() {
+      every done in answers[..index] { firsts.get(done.at) == done.entries }
+    }
+
+    if not firsts.has(answer.at) { firsts[answer.at] = answer.entries }
+    if firsts[answer.at] != answer.entries {
+      faults.push(disagreement(answer, firsts[answer.at]))
+      if not rivals.has(answer.at) { rivals[answer.at] = answer.entries }
+    } else if rivals.get(answer.at) is some(rival) {
+      faults.push(disagreement(answer, rival))
     }
   }
 
   faults
+}
+
+fn disagreement(answer: Answer, earlier: [Entry]) -> Fault {
+  reason = "{answer.at.numbers()} was answered above as {notation(earlier)}"
+  Fault { sheet_line: answer.sheet_line, reason }
 }

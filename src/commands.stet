@@ -1,11 +1,12 @@
 // The commands that change the notebook. Each returns what to tell the linguist.
 import ./aligned { Layout, default_width }
 import ./analysis { Entry, entries_of, notation }
-import ./answers { read_answers }
+import ./answers { Answer, agree, fits, read_answers }
 import ./changes { Snapshot, reporting, still_confirmed, tells_of_affected, tells_of_analysis }
 import ./kept {
-  changes_only_places, confirms_nothing, has_no_confirmed_word, keeps_confirmed, marks_only,
-  removes_only, retypes_only, revises_only,
+  changes_only_addresses, changes_only_answered, changes_only_places, confirms_nothing, has_answer,
+  has_no_confirmed_word, is_confirmed_as, keeps_confirmed, marks_only, removes_only, retypes_only,
+  revises_only,
 }
 import ./listings
 import ./notebook { Notebook }
@@ -102,22 +103,73 @@ pub fn accept(edit notebook: Notebook, places: [Place]) -> Text {
 }
 
 pub fn fill(edit notebook: Notebook, name: Text, sheet: Str) -> Text {
-  answers = read_answers(notebook, name, sheet)
+  claim keeps_confirmed(old notebook.texts, notebook.texts)
+  claim changes_only_answered(old notebook.texts, notebook.texts, name, sheet.lines())
+
+  // It confirms every answer, or none.
+  claim if fails { notebook == old notebook }
+  claim if succeeds {
+    every text in notebook.texts {
+      text.name != name or every typed in sheet.lines() { has_answer(text, typed) }
+    }
+  }
+
+  claim if succeeds {
+    tells_of_affected(result, Snapshot.of(old notebook), Snapshot.of(notebook))
+  }
+
   known = notebook.entries()
   var confirmed = List<Address>()
   report = reporting(edit notebook, [name], (edit book) => {
-    for answer in answers {
-      if not book.word(answer.at).is_confirmed() {
-        book.confirm(answer.at, answer.entries, false)
-        confirmed.push(answer.at)
-      }
-    }
+    answers = read_answers(book, name, sheet)
+    confirmed = confirm_all(edit book, answers)
   })
 
   if confirmed.is_empty() { return "Nothing new to confirm.\n" }
   confirmed.sort_by(at => (at.line, at.word))
   confirmations = confirmed.map(at => confirmation(notebook, at)).join("")
   confirmations + new_entries(notebook, confirmed, known) + report
+}
+
+// Returns the words that weren't confirmed before.
+fn confirm_all(edit notebook: Notebook, answers: [Answer]) -> List<Address> {
+  proved require agree(answers)
+  proved require every answer in answers { fits(notebook.word(answer.at), answer.entries) }
+  claim keeps_confirmed(old notebook.texts, notebook.texts)
+  claim succeeds and changes_only_addresses(old notebook.texts, notebook.texts, result)
+  claim succeeds and every at in result {
+    any answer in answers { answer.at == at }
+  }
+
+  claim every answer in answers { is_confirmed_as(notebook.word(answer.at), answer.entries) }
+  claim if succeeds and result.is_empty() { notebook == old notebook }
+
+  var confirmed = List<Address>()
+  for index, answer in answers {
+    invariant keeps_confirmed(old notebook.texts, notebook.texts)
+    invariant changes_only_addresses(old notebook.texts, notebook.texts, confirmed)
+    invariant every at in confirmed {
+      any other in answers { other.at == at }
+    }
+
+    invariant every other in answers[..index] { notebook.word(other.at).is_confirmed() }
+    invariant every other in answers {
+      if notebook.word(other.at).is_confirmed() {
+        is_confirmed_as(notebook.word(other.at), other.entries)
+      } else {
+        fits(notebook.word(other.at), other.entries)
+      }
+    }
+
+    invariant if confirmed.is_empty() { notebook == old notebook }
+
+    if not notebook.word(answer.at).is_confirmed() {
+      notebook.confirm(answer.at, answer.entries, false)
+      confirmed.push(answer.at)
+    }
+  }
+
+  confirmed
 }
 
 fn new_entries(notebook: Notebook, confirmed: [Address], known: Set<Entry>) -> Text {
