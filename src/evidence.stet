@@ -45,8 +45,6 @@ pub fn Evidence.of(texts: [Transcript]) -> Evidence {
       invariant are_all_confirmed(analyses, texts)
 
       for word in line.words {
-        invariant are_all_confirmed(analyses, texts)
-
         if word.decision is :confirmed(parts) {
           analyses.get_or_insert(form_of(word.spelling), Map()).increment(entries_of(parts))
         }

@@ -172,7 +172,7 @@ pub proof fn same_ends(was: [Word], now: [Word], front: Int, back: Int) {
   claim confirmed_in(now) == confirmed_in(was)
 
   same_confirmed(was[..front], now[..front])
-  same_confirmed(was[was.size - back..], now[now.size - back..])
+  same_confirmed(was[was.size - back..], now[now.size - back..])  // The ends agree too.
   without_middle(was, front, was.size - back)  // No confirmed word is lost from the middle,
   without_middle(now, front, now.size - back)  // and none is added there.
 }

@@ -89,11 +89,7 @@ pub fn Notebook.find_all_words(self, places: [Place]) -> List<Address> {
   }
 
   var found = List<Address>()
-  for place in places {
-    invariant every at in found { is_in(@texts, at, places) }
-
-    found.append(@find_words(place))
-  }
+  for place in places { found.append(@find_words(place)) }
 
   found
 }
