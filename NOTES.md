@@ -1,11 +1,9 @@
 # Notes
 
 ## Open questions
-- **Is a faulty answer passed over when it's repeated?** No, it's listed each time that it's
-  written, since each copy has to be mended. The alternative is to list only the first.
-- **Should an answer under a wrong or outdated heading be checked for other faults too?** It isn't,
-  and it doesn't count as an earlier answer. Its word isn't known, and the other reasons would quote
-  it, though it may come from a private text's sheet. So mending a heading can bring out more faults.
+- **What should merging a private part into a public text do?** It's refused, since the part's lines
+  would then be quoted, against rule 4. Run `private TEXT` or `public PART` first. The alternative
+  is to make the whole text private, but a merge can't be undone.
 
 ## Rules that must always hold
 1. The parts of a word always join back into the word exactly as I transcribed it, invisible
@@ -13,7 +11,7 @@
 2. A suggestion never replaces an analysis that I confirmed.
 3. A suggestion is never evidence, for itself or for another, until I accept it.
 4. A text that speakers marked private is never quoted, unless I ask for that text by name. Only
-   `public` takes that mark off.
+   `public` takes that mark off, and its lines never move into a public text.
 5. When an entry or an analysis changes, I'm told of every text that's affected, and no suggestion
    is left out of date.
 6. A crash, a refused command or two commands at once never lose work that was saved.
@@ -23,6 +21,8 @@
 10. A sheet confirms all of my answers, just as written, or none, and decides no other word. Read
     back untouched, it changes nothing.
 11. A sheet, however old, never changes a confirmed word.
+12. Merging never loses, repeats or reorders a line of either text, and every word keeps just the
+    decision that I made about it.
 
 ## Other rules
 - A private text's sentences are secret, but the meanings of its words aren't. Its analyses feed
@@ -78,6 +78,12 @@
   saved with an invisible character at its edge doesn't put it out of date.
 - An answer that `confirm` would refuse, and whose entries differ from an earlier answer's, is
   listed once for each reason.
+- A faulty answer is listed each time that it's written.
+- An answer under a wrong or outdated heading gets only that fault, and doesn't count as an earlier
+  answer. So mending a heading can bring out more faults.
+- A public part may be merged into a private text, and its lines are then private.
+- Merging can change which of two tied analyses comes first in the notebook. Its reply then reports
+  the words that read differently, in every text, by their new places.
 - The exit code is 1 if a command is refused or a file can't be used, 2 for a wrong command line,
   3 if the output was lost, and 141 if its pipe was closed, as by `head`. After 3 or 141, a change
   has still been saved.
