@@ -41,6 +41,19 @@ pub fn remove(edit notebook: Notebook, name: Str, is_forced: Bool) -> Text {
   "Removed {name}.\n{report}"
 }
 
+pub fn merge(edit notebook: Notebook, name: Text, part: Str) -> Text {
+  first = notebook.texts[notebook.find_text(name)].lines.size + 1
+  notebook.merge(name, part)
+  last = notebook.texts[notebook.find_text(name)].lines.size
+  "Merged {part} into {name}, {as_lines(first, last)}.\n"
+}
+
+fn as_lines(first: Int, last: Int) -> Text {
+  // Only a notebook that was edited by hand can have an empty text.
+  if last < first { return "with no lines" }
+  if last == first { "as line {first}" } else { "as lines {first} to {last}" }
+}
+
 pub fn retype(edit notebook: Notebook, place: Place, utterance: Text?, translation: Text?) -> Text {
   claim retypes_only(old notebook.texts, notebook.texts, place)
 

@@ -213,6 +213,22 @@ pub spec fn removes_only(was: [Transcript], now: [Transcript], name: Str) -> Boo
   any t in 0..was.size { was[t].name == name and now == was.without(t) }
 }
 
+// The part is gone, and its lines follow those of the text of this name. Nothing else differs.
+pub spec fn merges_only(was: [Transcript], now: [Transcript], name: Str, part: Str) -> Bool {
+  now.size == was.size - 1 and any p in 0..was.size {
+    others = was.without(p)
+    was[p].name == part and others.any(text => text.name == name) and every t in 0..now.size {
+      now[t].name == others[t].name
+        and now[t].is_private == others[t].is_private
+        and if others[t].name == name {
+          now[t].lines == others[t].lines + was[p].lines
+        } else {
+          now[t].lines == others[t].lines
+        }
+    }
+  }
+}
+
 pub spec fn has_no_confirmed_word(text: Transcript) -> Bool {
   every l in 0..text.lines.size {
     every w in 0..text.lines[l].words.size { text.lines[l].words[w].decision is not :confirmed(_) }

@@ -48,6 +48,7 @@ type Command =
   | divide(entry: Text, parts: Operands, Revise)  // divide an entry into parts
   | join(entry: Text, parts: Operands, Revise)  // make an entry of parts that are side by side
   | retype(line: Text, Retype)  // mend a line's transcription or translation
+  | merge(text: Text, part: Text)  // move all of a part's lines to the end of a text
   | remove(text: Text, Remove)  // remove a text
   | private(text: Text)  // mark a text as private
   | public(text: Text)  // take that mark off
@@ -182,6 +183,7 @@ fn run(options: Options) -> Text {
     :retype(line, retype) => store.update((edit notebook) => {
       commands.retype(edit notebook, parse_place(line), retype.words, retype.translation)
     })
+    :merge(name, part) => store.update((edit notebook) => commands.merge(edit notebook, name, part))
     :remove(name, remove) =>
       store.update((edit notebook) => commands.remove(edit notebook, name, remove.force))
     :private(name) => store.update((edit notebook) => commands.mark(edit notebook, name, true))

@@ -45,6 +45,19 @@ pub fn Notebook.remove(edit self, name: Str) {
   _ = @texts.remove(@find_text(name))
 }
 
+pub fn Notebook.merge(edit self, name: Str, part: Str) {
+  to = @find_text(name)
+  from = @find_text(part)
+  if to == from { fail refusal("{name} can't be merged into itself") }
+  if @texts[from].is_private and not @texts[to].is_private {
+    fail refusal("{part} is private, and {name} isn't. Mark {name} private first, or {part} public")
+  }
+
+  lines = replace(edit @texts[from].lines, [])
+  @texts[to].lines.append(lines)
+  _ = @texts.remove(from)
+}
+
 pub fn Notebook.set_private(edit self, name: Str, is_private: Bool) {
   claim if succeeds { marks_only(old @texts, @texts, name, is_private) }
 

@@ -29,6 +29,7 @@ spec fn may_save(command: Command, was: [Transcript], now: [Transcript]) -> Bool
       and kept.revises_only(was, now, revised)
       and (scope.at.is_empty() or changes_only_there(was, now, scope.at))
     :retype(line, _) => parse_place(line) returns place and kept.retypes_only(was, now, place)
+    :merge(name, part) => kept.merges_only(was, now, name, part)
     :remove(name, remove) => kept.removes_only(was, now, name)
       and (remove.force
         or every text in was { text.name != name or kept.has_no_confirmed_word(text) })
@@ -65,7 +66,7 @@ spec fn names_text(command: Command, name: Str) -> Bool {
     :dictionary(scope) => scope.text == name
     :examples(_, scope) => scope.text == name
     // These have no need to quote any text.
-    :add(_, _, _) | :texts | :remove(_, _) | :private(_) | :public(_) => false
+    :add(_, _, _) | :texts | :merge(_, _) | :remove(_, _) | :private(_) | :public(_) => false
   }
 }
 
