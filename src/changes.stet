@@ -38,6 +38,14 @@ pub fn reporting<E>(
   report_between(before, Snapshot.of(notebook), named)
 }
 
+// The same report, after lines have moved. Each word is compared in its new place with how it read
+// under the `earlier` suggestions.
+pub fn report_move(take earlier: Suggestions, notebook: Notebook, named: [Text]) -> Text {
+  claim before Transcript.may_be_quoted(_, given) { given == named }
+
+  report_between(Snapshot { notebook, suggestions: earlier }, Snapshot.of(notebook), named)
+}
+
 // The report has the title of each text in which a word no longer reads as it did.
 pub spec fn tells_of_affected(report: [u8], before: Snapshot, after: Snapshot) -> Bool {
   every text in after.notebook.texts {

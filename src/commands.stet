@@ -2,7 +2,9 @@
 import ./aligned { Layout, default_width }
 import ./analysis { Entry, entries_of, notation }
 import ./answers { Answer, agree, fits, read_answers }
-import ./changes { Snapshot, reporting, still_confirmed, tells_of_affected, tells_of_analysis }
+import ./changes {
+  Snapshot, report_move, reporting, still_confirmed, tells_of_affected, tells_of_analysis,
+}
 import ./kept {
   changes_only_addresses, changes_only_answered, changes_only_places, confirms_nothing, has_answer,
   has_no_confirmed_word, is_confirmed_as, keeps_confirmed, marks_only, removes_only, retypes_only,
@@ -13,6 +15,7 @@ import ./notebook { Notebook }
 import ./place { Address, Place }
 import ./refusal { refusal }
 import ./revision { Revision }
+import ./suggestions { Suggestions }
 import ./transcript { Transcript, printable }
 
 pub fn add(edit notebook: Notebook, text: Transcript) -> Text {
@@ -42,10 +45,12 @@ pub fn remove(edit notebook: Notebook, name: Str, is_forced: Bool) -> Text {
 }
 
 pub fn merge(edit notebook: Notebook, name: Text, part: Str) -> Text {
+  // Ties go by the notebook's order, so moving lines can change a suggestion in any text.
+  earlier = Suggestions.of(notebook.texts)
   first = notebook.texts[notebook.find_text(name)].lines.size + 1
   notebook.merge(name, part)
   last = notebook.texts[notebook.find_text(name)].lines.size
-  "Merged {part} into {name}, {as_lines(first, last)}.\n"
+  "Merged {part} into {name}, {as_lines(first, last)}.\n{report_move(earlier, notebook, [name])}"
 }
 
 fn as_lines(first: Int, last: Int) -> Text {

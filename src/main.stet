@@ -121,10 +121,12 @@ fn run(options: Options) -> Text {
   // names.
   claim never uses Transcript.may_be_quoted except [
     changes.reporting,
+    changes.report_move,
     changes.still_confirmed,
     Excerpts.of,
   ]
   claim before changes.reporting(_, named, _) { names_all(options.command, named) }
+  claim before changes.report_move(_, _, named) { names_all(options.command, named) }
   claim before changes.still_confirmed(_, _, named) { names_all(options.command, named) }
   claim before Excerpts.of(_, named) { names_all(options.command, named) }
   claim before Excerpts.select(_, wanted) {

@@ -967,6 +967,32 @@ test "whatever is merged into a private text is private" with scenarios {
   })
 }
 
+test "a merge that breaks a tie the other way reports every text that it affects" with scenarios {
+  with_no_notebook(() => {
+    _ = gloss("add story -", "Em kuk.")
+    _ = gloss("add hunt -", "kuk kuk")
+    _ = gloss("add rite - --private", "Tambaran kuk.")
+    _ = gloss("add end -", "kuk, na kuk")
+    _ = gloss("confirm hunt:1.1 kuk=burn")
+    _ = gloss("confirm end:1.1 kuk=cook")
+    expect gloss("merge story end") == """
+      Merged end into story, as line 2.
+      story: 2 words changed
+        ??kuk=burn  →  ??kuk=cook  at 1.2, 2.3
+      hunt: 1 word changed
+        ??kuk=burn  →  ??kuk=cook  at 1.2
+      rite (private): 1 word changed, in line 1
+      """
+    expect gloss("merge rite story") == """
+      Merged story into rite, as lines 2 to 3.
+      hunt: 1 word changed
+        ??kuk=cook  →  ??kuk=burn  at 1.2
+      rite (private): 3 words changed
+        ??kuk=cook  →  ??kuk=burn  at 1.2, 2.2, 3.3
+      """
+  })
+}
+
 test "after a merge, the text's old sheet is read back, and the part's is refused" with scenarios {
   with_parts(() => {
     own = gloss("sheet story").replace("gaden=", "gaden=garden").replace("2.2 ?", "2.2")

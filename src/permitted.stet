@@ -61,12 +61,12 @@ spec fn names_text(command: Command, name: Str) -> Bool {
     :correct(_, _, scope) | :divide(_, _, scope) | :join(_, _, scope) => any typed in scope.at {
       is_in_text(typed, name)
     }
-    :fill(text, _) => text == name
+    :fill(text, _) | :merge(text, _) => text == name
     :unknown(scope) => scope.text == name
     :dictionary(scope) => scope.text == name
     :examples(_, scope) => scope.text == name
     // These have no need to quote any text.
-    :add(_, _, _) | :texts | :merge(_, _) | :remove(_, _) | :private(_) | :public(_) => false
+    :add(_, _, _) | :texts | :remove(_, _) | :private(_) | :public(_) => false
   }
 }
 
