@@ -1021,6 +1021,11 @@ test "a generated session with worksheets agrees with it too" (seed: u64) with s
   with_no_notebook(() => sessions.play(seed, has_sheets: true))
 }
 
+test "a generated session with merges agrees with it too" (seed: u64) with scenarios {
+  set_time_limit(120s)
+  with_no_notebook(() => sessions.play(seed, has_sheets: true, has_merges: true))
+}
+
 table Change | arguments: Str {
   add        | "add new garden.txt"
   private    | "private garden"
@@ -1030,6 +1035,7 @@ table Change | arguments: Str {
   reject     | "reject house:1.1"
   divide     | "divide wokim=make wok=work im=TR"
   retype     | "retype garden:1 --words 'Em i wokim gaden.'"
+  merge      | "merge garden house"
   remove     | "remove rite --force"
 }
 

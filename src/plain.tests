@@ -14,6 +14,7 @@ pub data Word {
   line: Int,
   number: Int,
   spelling: Text,
+  added_to: Text,  // The text that its line was first in, before any merge.
   decision: Decision = :open,
   listed: List<Analysis> = [],
 }
@@ -36,6 +37,7 @@ pub type Request =
   | withdraw(List<Place>)
   | revise(from: Analysis, to: Analysis, at: List<Place>)
   | retype(Place, spellings: List<Text>)
+  | merge(name: Text, part: Text)
   | remove(name: Text, is_forced: Bool)
   | mark(name: Text, is_private: Bool)
 
@@ -89,6 +91,11 @@ fn Book.position(self, place: Place) -> Size {
 
 pub fn Book.word(self, place: Place) -> Word { @words[@position(place)] }
 
+// Sessions leave no line blank.
+pub fn Book.line_count(self, name: Str) -> Int {
+  @words.count(word => word.text == name and word.number == 1)
+}
+
 // Returns the notebook after the request, or fails if that has to be refused.
 pub fn Book.after(self, request: Request) -> Book {
   var book = copy self
@@ -101,6 +108,7 @@ pub fn Book.after(self, request: Request) -> Book {
     :withdraw(places) => book.withdraw(places)
     :revise(from, to, at) => book.revise(from, to, at)
     :retype(place, spellings) => book.retype(place, spellings)
+    :merge(name, part) => book.merge(name, part)
     :remove(name, is_forced) => book.remove(name, is_forced)
     :mark(name, is_private) => for edit text in book.texts {
       if text.0 == name { text.1 = is_private }
@@ -115,7 +123,7 @@ fn Book.add(edit self, name: Text, is_private: Bool, lines: [Text]) {
   @texts.push((name, is_private))
   for at, line in lines {
     for index, spelling in line.words().list() {
-      @words.push(Word { text: name, line: at + 1, number: index + 1, spelling })
+      @words.push(Word { text: name, line: at + 1, number: index + 1, spelling, added_to: name })
     }
   }
 }
@@ -193,6 +201,7 @@ fn Book.heading_fault(self, name: Text, line: Int, above: [SheetLine]) -> Text? 
   own = Place { text: name, line }
   if above.last_where(row => row is :heading(_, _)) is some(:heading(place, spellings))
       and place == own {
+    if line > @line_count(name) { return "{name} has only {@line_count(name)} lines" }
     forms = @words_in([own]).map(word => form_of(word.spelling))
     if spellings.map(spelling => form_of(spelling)) == forms { return none }
     return "{name}:{line} no longer has the words in its heading"
@@ -262,8 +271,7 @@ fn Book.retype(edit self, place: Place, spellings: [Text]) {
   var lost = @words_in([place]), front = List<Word>(), back = List<Word>()
   start = @position(place)
   end = start + lost.size
-  var typed =
-    spellings.map(spelling => Word { text: place.text, line: lost[0].line, number: 0, spelling })
+  var typed = spellings.map(spelling => Word { ..lost[0], spelling, decision: :open, listed: [] })
   while not typed.is_empty() and lost.first()?.spelling == typed[0].spelling {
     front.push(lost.remove(0))
     _ = typed.remove(0)
@@ -281,6 +289,23 @@ fn Book.retype(edit self, place: Place, spellings: [Text]) {
   var line = front + typed + back
   for at, edit word in line { word.number = at + 1 }
   @words = @words[..start] + line + @words[end..]
+}
+
+fn Book.merge(edit self, name: Text, part: Text) {
+  for wanted in [name, part] {
+    if not @texts.any(text => text.0 == wanted) { fail refused("there's no text called {wanted}") }
+  }
+
+  if name == part { fail refused("{name} can't be merged into itself") }
+  if @texts.has((part, true)) and @texts.has((name, false)) {
+    fail refused("{part} is private, and {name} isn't. Mark {name} private first, or {part} public")
+  }
+
+  moved = @words_in([Place { text: part }])
+    .map(word => Word { ..word, text: name, line: @line_count(name) + word.line })
+  all = @words + moved
+  @texts.retain(text => text.0 != part)
+  @words = @texts.flat_map(text => all.filter(word => word.text == text.0))
 }
 
 fn Book.remove(edit self, name: Text, is_forced: Bool) {

@@ -113,6 +113,13 @@ fn filled(was: Book, now: Book, name: Text) -> List<Text> {
   lines + report(was, now, [Place { text: name }])
 }
 
+// The words move with what was listed for them before, so each is compared with its own old
+// reading.
+fn merged(was: Book, now: Book, name: Text, part: Text) -> List<Text> {
+  ["Merged {part} into {name}, as lines {was.line_count(name) + 1} to {now.line_count(name)}."]
+    + report(was.after(:merge(name, part)), now, [Place { text: name }])
+}
+
 // The request wasn't refused. Returns the lines that it prints.
 pub fn reply(request: Request, was: Book, now: Book) -> List<Text> {
   match request {
@@ -146,6 +153,7 @@ pub fn reply(request: Request, was: Book, now: Book) -> List<Text> {
       ["Changed {notation(from)} to {notation(to)} in {words}."] + report(was, now, at)
     }
     :retype(_, _) => panic("it prints what `show` does")
+    :merge(name, part) => merged(was, now, name, part)
     :remove(name, _) => ["Removed {name}."] + report(was, now, [])
     :mark(name, is_private) => ["{name} is {if is_private { "private" } else { "public" }}."]
   }
@@ -180,14 +188,16 @@ fn sheet_rows(word: Word, only_doubtful: Bool) -> List<Text> {
   word.offered().map(analysis => "{numbers([word])} {mark} {notation(analysis)}")
 }
 
-// All that `sheet` prints, for a text whose lines all have this translation.
-pub fn sheet(book: Book, place: Place, only_doubtful: Bool, translation: Str) -> Text {
+// All that `sheet` prints, if a line's translation goes by the text that it was added to.
+pub fn sheet(book: Book, place: Place, only_doubtful: Bool, translation: fn(Str) -> Text) -> Text {
   var blocks = List<Text>()
   for line, words in book.words_in([place]).group_by(word => word.line) {
     rows = words.flat_map(word => sheet_rows(word, only_doubtful))
     if rows.is_empty() { continue }
     written = book.words_in([Place { text: place.text, line }]).map(word => word.spelling).join(" ")
-    blocks.push("{place.text}:{line} {written}\n> {translation}\n{rows.join("\n")}\n")
+    blocks.push(
+      "{place.text}:{line} {written}\n> {translation(words[0].added_to)}\n{rows.join("\n")}\n"
+    )
   }
 
   if blocks.is_empty() { return "" }

@@ -106,7 +106,8 @@ fn draw_block(edit rng: Rng, book: Book, line: Place) -> List<SheetLine> {
 
 // About half the sheets have slips in them.
 fn draw_sheet(edit rng: Rng, book: Book, name: Text) -> List<SheetLine> {
-  var sheet = one_of(edit rng, [[1, 2], [2, 1]])
+  last = book.line_count(name)
+  var sheet = one_of(edit rng, [[1, last], [last, 1]])
     .flat_map(line => draw_block(edit rng, book, Place { text: name, line }))
   for _ in 0..one_of(edit rng, [0, 0, 1, 3]) {
     at = rng.below(sheet.size)
@@ -183,6 +184,7 @@ fn command_line(request: Request) -> Text {
     :revise(from, to, at) =>
       revision_line(from, to) + at.map(place => " --at {typed(place)}").join("")
     :retype(place, spellings) => "retype {typed(place)} --words \"{spellings.join(" ")}\""
+    :merge(name, part) => "merge {name} {part}"
     :remove(name, is_forced) => "remove {name} {flag("--force", is_forced)}"
     :mark(name, is_private) => "{if is_private { "private" } else { "public" }} {name}"
   }
@@ -206,10 +208,13 @@ fn typed_line(line: SheetLine) -> Text {
 // A refusal may repeat the `answers` that were typed for the text that it does name.
 fn run(book: Book, line: Str, input: Str = "", answers: [Text] = []) -> CommandResult {
   result = run_command(line, input: input)
-  for (name, is_private) in book.texts {
-    letter = story(name).own_letter
-    is_named = line.words().any(word => word.cut(':').0 == name)
-    if is_private and not is_named and not line.contains(letter) {
+  named = line.words().map(word => word.cut(':').0)
+  for source in Story.all {
+    // A story that was merged may have been added again, so its lines can be in several texts.
+    holders = book.words.filter(word => word.added_to == source.name).map(word => word.text)
+    is_secret = holders.all(name => book.texts.has((name, true)) and not named.has(name))
+    letter = source.own_letter
+    if not holders.is_empty() and is_secret and not line.contains(letter) {
       expect not result.stdout.contains(letter)
       expect result.stderr.words().all(word => not word.contains(letter) or answers.has(word))
     }
@@ -364,7 +369,7 @@ fn look(edit rng: Rng, book: Book) {
 fn print_sheet(edit rng: Rng, book: Book) {
   place = draw_places(edit rng, book.words)[0]
   only_doubtful = rng.below(2) == 0
-  sheet = replies.sheet(book, place, only_doubtful, story(place.text).own_letter)
+  sheet = replies.sheet(book, place, only_doubtful, name => copy story(name).own_letter)
   expect run(book, "sheet {typed(place)} {flag("--doubtful", only_doubtful)}")
     == CommandResult { exit_code: 0, stdout: sheet }
 
@@ -384,12 +389,18 @@ fn work_on_sheets(edit rng: Rng, edit book: Book, edit sheets: List<Request>) {
   take_step(edit book, one_of(edit rng, sheets))
 }
 
-// Sheets leave fewer words open for the other commands, so not every session has them.
-pub fn play(seed: u64, has_sheets: Bool = false) {
+// Sheets leave fewer words open for the other commands, and merges fewer letters secret, so not
+// every session has them.
+pub fn play(seed: u64, has_sheets: Bool = false, has_merges: Bool = false) {
   var rng = random.new(seed), book = Book {}, sheets = List<Request>()
   for text in Story.all { take_step(edit book, add_request(text, text is :rite)) }
   for _ in 0..steps_per_session {
     take_step(edit book, draw_request(edit rng, book))
+    if has_merges and rng.below(5) == 0 {
+      names = Story.all.map(text => copy text.name)
+      take_step(edit book, :merge(one_of(edit rng, names), one_of(edit rng, names)))
+    }
+
     look(edit rng, book)
     if has_sheets and rng.below(3) == 0 { work_on_sheets(edit rng, edit book, edit sheets) }
   }

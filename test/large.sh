@@ -65,6 +65,25 @@ answer t5
 expect '^Confirmed t5:200.10' fill t5 answers
 test -z "$("$PROGRAM" sheet t5)"
 
+# All those lines, as two parts of one story, are merged with nothing lost or reordered.
+python3 - <<'PY'
+import json
+
+lines = [line for text in json.load(open("glosses.json", "rb"))["texts"] for line in text["lines"]]
+half = len(lines) // 2
+parts = [("end", lines[half:]), ("story", lines[:half])]
+with open("parts.json", "w") as file:
+    json.dump({"texts": [{"name": n, "is_private": False, "lines": l} for n, l in parts]}, file)
+PY
+expect '^Merged end into story, as lines ' --notebook parts.json merge story end
+python3 - <<'PY'
+import json
+
+lines = [line for text in json.load(open("glosses.json", "rb"))["texts"] for line in text["lines"]]
+[story] = json.load(open("parts.json", "rb"))["texts"]
+assert story == {"name": "story", "is_private": False, "lines": lines}
+PY
+
 # A transcript with no line breaks is one very long line. Not one of its faults is left out.
 python3 -c 'print(*(f"w{n}" for n in range(200000)))' > unbroken.txt
 expect '200,\?000 words' add unbroken unbroken.txt
