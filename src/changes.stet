@@ -42,8 +42,13 @@ pub fn reporting<E>(
 // under the `earlier` suggestions.
 pub fn report_move(take earlier: Suggestions, notebook: Notebook, named: [Text]) -> Text {
   claim before Transcript.may_be_quoted(_, given) { given == named }
+  claim tells_of_move(result, old earlier, notebook)
 
   report_between(Snapshot { notebook, suggestions: earlier }, Snapshot.of(notebook), named)
+}
+
+pub spec fn tells_of_move(report: [u8], earlier: Suggestions, notebook: Notebook) -> Bool {
+  tells_of_affected(report, Snapshot { notebook, suggestions: earlier }, Snapshot.of(notebook))
 }
 
 // The report has the title of each text in which a word no longer reads as it did.

@@ -4,11 +4,12 @@ import ./analysis { Entry, entries_of, notation }
 import ./answers { Answer, agree, fits, read_answers }
 import ./changes {
   Snapshot, report_move, reporting, still_confirmed, tells_of_affected, tells_of_analysis,
+  tells_of_move,
 }
 import ./kept {
   changes_only_addresses, changes_only_answered, changes_only_places, confirms_nothing, has_answer,
-  has_no_confirmed_word, is_confirmed_as, keeps_confirmed, marks_only, removes_only, retypes_only,
-  revises_only,
+  has_no_confirmed_word, is_confirmed_as, keeps_confirmed, marks_only, merges_only,
+  publishes_nothing, removes_only, retypes_only, revises_only,
 }
 import ./listings
 import ./notebook { Notebook }
@@ -45,6 +46,12 @@ pub fn remove(edit notebook: Notebook, name: Str, is_forced: Bool) -> Text {
 }
 
 pub fn merge(edit notebook: Notebook, name: Text, part: Str) -> Text {
+  claim if succeeds { merges_only(old notebook.texts, notebook.texts, name, part) }
+  claim publishes_nothing(old notebook.texts, notebook.texts)
+  claim if succeeds {
+    tells_of_move(result, Suggestions.of(old notebook.texts), notebook)
+  }
+
   // Ties go by the notebook's order, so moving lines can change a suggestion in any text.
   earlier = Suggestions.of(notebook.texts)
   first = notebook.texts[notebook.find_text(name)].lines.size + 1

@@ -244,6 +244,15 @@ pub spec fn stays_private(was: [Transcript], now: [Transcript], name: Str) -> Bo
   }
 }
 
+// Every line of a public text was in a public text before.
+pub spec fn publishes_nothing(was: [Transcript], now: [Transcript]) -> Bool {
+  every later in now {
+    later.is_private or every line in later.lines {
+      any earlier in was { not earlier.is_private and earlier.lines.has(line) }
+    }
+  }
+}
+
 // The texts of this name have this mark, and nothing else differs.
 pub spec fn marks_only(was: [Transcript], now: [Transcript], name: Str, is_private: Bool) -> Bool {
   now.size == was.size and every t in 0..was.size {

@@ -3,8 +3,8 @@ import json { Json }
 import ./analysis { Entry, entries_of, misspelling }
 import ./evidence { Evidence }
 import ./kept {
-  changes_only_addresses, changes_only_word, is_in, keeps_confirmed, marks_only, removes_only,
-  retypes_only, revises_only,
+  changes_only_addresses, changes_only_word, is_in, keeps_confirmed, marks_only, merges_only,
+  publishes_nothing, removes_only, retypes_only, revises_only,
 }
 import ./place { Address, Place }
 import ./refusal { refusal }
@@ -46,6 +46,18 @@ pub fn Notebook.remove(edit self, name: Str) {
 }
 
 pub fn Notebook.merge(edit self, name: Str, part: Str) {
+  claim if succeeds { merges_only(old @texts, @texts, name, part) } else { @texts == old @texts }
+  claim succeeds
+    == (name != part and any text in old @texts {
+      text.name == name and any other in old @texts {
+        other.name == part and (text.is_private or not other.is_private)
+      }
+    })
+
+  // No line is lost or repeated, and none comes into a public text but from a public one.
+  claim @texts.sum(text => text.lines.size) == (old @texts).sum(text => text.lines.size)
+  claim publishes_nothing(old @texts, @texts)
+
   to = @find_text(name)
   from = @find_text(part)
   if to == from { fail refusal("{name} can't be merged into itself") }

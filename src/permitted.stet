@@ -29,7 +29,8 @@ spec fn may_save(command: Command, was: [Transcript], now: [Transcript]) -> Bool
       and kept.revises_only(was, now, revised)
       and (scope.at.is_empty() or changes_only_there(was, now, scope.at))
     :retype(line, _) => parse_place(line) returns place and kept.retypes_only(was, now, place)
-    :merge(name, part) => kept.merges_only(was, now, name, part)
+    :merge(name, part) =>
+      kept.merges_only(was, now, name, part) and kept.publishes_nothing(was, now)
     :remove(name, remove) => kept.removes_only(was, now, name)
       and (remove.force
         or every text in was { text.name != name or kept.has_no_confirmed_word(text) })
