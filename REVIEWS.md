@@ -1,5 +1,59 @@
 # Reviews
 
+## 2027-01-08, of af36c5f
+A second review of the same code, which looked where the one below didn't. **It found no new bug.**
+The three below are still open. What README.md calls proved wasn't checked again.
+
+### For the owner to decide
+Each of these was seen. All but the last follow README.md and NOTES.md, but could hurt.
+- **`retype` can move a confirmation to a new word.** Confirm `save=HAB` in `Em save kuk.`, and
+  retype the line as `Em save olsem em save kuk.` The first `save`, which is new and means "know", is
+  now confirmed as `HAB`, and the one before `kuk` shows `?HAB`. The reply only prints the line.
+- **A corrected row is dropped if its mark is left on.** Edit `1.2 ? kuk=cook` into `1.2 ? kuk=burn`.
+  `fill` confirms the sheet's other answers with no warning, and `accept TEXT` then confirms `cook`.
+- **`correct` can fold two meanings into one, with no warning.** With one word confirmed as each,
+  `correct kuk=burn cook` doesn't say that `kuk=cook` exists, and `correct kuk=cook burn` then changes
+  both. For a private text, the first reply gives only the line, so it doesn't say which word to mend.
+- **A rejected word can stay unknown though another analysis fits,** which is when `reject`'s reply
+  says that it will be suggested again. Confirm one `kukim=roast`, reject a second `kukim`, and then
+  confirm `kuk=cook` and `wok=work im=TR`. Neither `show` nor `why` offers `kuk=cook im=TR`. A word
+  that has turned down five analyses isn't offered its sixth either.
+- **`why rite:1.2` quotes a private text without marking it private.** `show`, `dictionary --text`
+  and `examples --text` all mark theirs.
+- **A gloss such as `3sg` is taken for a stem.** After `go=go i=3sg` and `kuk=cook`, `kuki` is unknown
+  and a lone `i` is suggested `?3sg`. With `3SG`, it's the other way round.
+- **Common marks hide known words.** With `wok=work im=TR` confirmed, `wok(im)`, `wokim—em` and
+  `‘wokim.’` are listed by `unknown`, as `wok(im`, `wokim—em` and `'wokim.'`.
+- **Two glosses can look the same and be rivals,** as `sauté` is when its accent is typed both ways.
+  The word then shows `??`, and its sheet has two rows that can't be told apart.
+- **Affixes that share a spelling can take longer than README.md's 2 to 20 seconds.** The table is
+  for 200,000 words, 12,000 of them confirmed, from 3,000 stems and six optional slots of 25 suffixes.
+  It isn't counted as a bug, since a real language is unlikely to have so few spellings.
+
+  | Spellings among the 150 suffixes | `show` of one line | `accept` of one word |
+  |-|-|-|
+  | up to 45 | 2 s | 6 s |
+  | 10 | 12 s | 37 s |
+  | 5 | 25 s | 73 s |
+
+### What was tried, and held
+- 300 notebooks saved by builds of 41b015d, d08bdd7 and d3fcb24, with rejections, hyphens, curled
+  apostrophes and invisible characters. Today's program kept every word and decision.
+- About 5,000 random runs of `correct`, `divide` and `join` on those, with and without `--at`. Each
+  saved what a separate model did, matched its dry run, and named every text whose `show` changed.
+  Eight joins were refused, and changed nothing. Choosing each word's first row on a sheet gave the
+  same reply as `accept`.
+- 46,216 characters, each at a word's start, middle and end, and 20,000 random words of letters and
+  marks, through `add`, `sheet`, `fill` and `show`. All kept their spelling, and matched in capitals,
+  NFC and NFD. Columns agreed with the C library's widths, but for 146 characters such as ☰.
+- The command line: empty and repeated options, values that look like options, `help` as a name and a
+  gloss, widths of 0 and 2^56, a transcript given as the notebook, UTF-16, and a sheet with a
+  byte-order mark.
+- 90 commands on a 34 MB notebook that were sent SIGKILL, SIGINT or SIGTERM at random moments, and
+  one stopped by a limit on file size. The notebook stayed whole and kept its mode of 600, and the
+  next save cleared away a copy that was left behind.
+- 20,000 places in one command, and 3,000 long lines with no spaces, in about a second or less.
+
 ## 2027-01-08, of 8f96b85
 Three small bugs, all with characters that pasted or word-processed text can have. None was found in
 `merge`. Each example starts in an empty folder, and needs bash in a UTF-8 locale.
