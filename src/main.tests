@@ -854,6 +854,29 @@ test "a sheet of words that were saved with invisible characters reads back" wit
   })
 }
 
+// The word kuk is confirmed as cook at a:1.1, suggested at a:2.2 and rejected at a:3.2.
+fn with_cook(scene: fn()) {
+  with_no_notebook(() => {
+    _ = gloss("add a -", "kuk\nEm kuk.\nEm kuk gaden")
+    _ = gloss("confirm a:1.1 kuk=cook")
+    _ = gloss("reject a:3.2")
+    scene()
+  })
+}
+
+test "a row that's corrected but still marked is skipped with a warning" with scenarios {
+  with_cook(() => {
+    sheet = "a:2 Em kuk.\n2.1 em=3SG\n2.2 ? kuk=burn\n2.2 ? kuk=cook\n2.1 ? em=he\n"
+    expect gloss("fill a - --dry-run", sheet) == """
+      Confirmed a:2.1: em=3SG
+      New entries: em=3SG
+      New suggestions: 1 in a.
+      Skipped sheet line 3: it's still marked, but isn't a suggestion for a:2.2.
+      This was a dry run, so nothing was saved.
+      """
+  })
+}
+
 // A story in three parts, with one before it in the notebook, and one after another text.
 fn with_parts(scene: fn()) {
   with_no_notebook(() => {
