@@ -25,6 +25,7 @@ pub data Book { texts: List<(Text, Bool)> = [], words: List<Word> = [] }
 pub type SheetLine =
   | heading(Place, spellings: List<Text>)
   | answer(line: Int, number: Int, Analysis)
+  | marked(line: Int, number: Int, mark: Text, Analysis)
   | skipped(Text)
   | stray(Text)
 

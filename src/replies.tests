@@ -1,7 +1,7 @@
 // What each command has to print, worked out from the plain notebook before and after it. It calls
 // none of the program. Columns aren't lined up here, so compare with `squeezed` output.
 import ./model { Analysis, Morph, form_of }
-import ./plain { Book, Place, Request, Word, notation }
+import ./plain { Book, Place, Request, SheetLine, Word, notation }
 
 pub fn squeezed(printed: Str) -> List<Text> {
   printed.lines().map(line => line.words().list().join(" "))
@@ -113,6 +113,20 @@ fn filled(was: Book, now: Book, name: Text) -> List<Text> {
   lines + report(was, now, [Place { text: name }])
 }
 
+fn warnings(was: Book, now: Book, name: Text, rows: [SheetLine]) -> List<Text> {
+  var lines = List<Text>()
+  for at, row in rows {
+    :marked(line, number, _, analysis) = row else continue
+    word = was.words_in([Place { text: name, line, word: number }]).first() else continue
+    if now.word(word.place()).analysis() is none and not word.offered().has(analysis) {
+      reason = "it's still marked, but isn't a suggestion for {name}:{line}.{number}"
+      lines.push("Skipped sheet line {at + 1}: {reason}.")
+    }
+  }
+
+  lines
+}
+
 // The words move with what was listed for them before, so each is compared with its own old
 // reading.
 fn merged(was: Book, now: Book, name: Text, part: Text) -> List<Text> {
@@ -133,7 +147,7 @@ pub fn reply(request: Request, was: Book, now: Book) -> List<Text> {
     :accept(places) => was.words_in(places)
         .filter_map(word => confirmation(word, try word.suggestion()))
       + report(was, now, places)
-    :fill(name, _) => filled(was, now, name)
+    :fill(name, rows) => filled(was, now, name) + warnings(was, now, name, rows)
     :reject(place) => {
       word = now.word(place)
       until = if word.decision is :rejected {

@@ -88,6 +88,14 @@ fn draw_retyping(edit rng: Rng, book: Book, word: Word) -> Request {
   :retype(line, spellings)
 }
 
+// A marked row may have a suggestion, an analysis that the word has turned down, or any other.
+fn draw_unanswered(edit rng: Rng, word: Word) -> SheetLine {
+  form = form_of(word.spelling)
+  if rng.below(3) == 0 { return :skipped("{word.line}.{word.number} {form}=") }
+  analysis = one_of(edit rng, word.listed + [draw_analysis(edit rng, form)])
+  :marked(word.line, word.number, one_of(edit rng, ["?", "??"]), analysis)
+}
+
 // A line's heading, and rows for a few of its words. Their answers are all sound.
 fn draw_block(edit rng: Rng, book: Book, line: Place) -> List<SheetLine> {
   var words = book.words_in([line])
@@ -95,8 +103,7 @@ fn draw_block(edit rng: Rng, book: Book, line: Place) -> List<SheetLine> {
   rng.shuffle(edit words)
   for word in words.first_items(rng.below(3)) {
     form = form_of(word.spelling)
-    unanswered = one_of(edit rng, ["{form}=", "? {form}=eat", "?? {form}=see"])
-    block.push(:skipped("{word.line}.{word.number} {unanswered}"))
+    block.push(draw_unanswered(edit rng, word))
     analysis = word.analysis() else one_of(edit rng, word.listed + [draw_analysis(edit rng, form)])
     for _ in 0..rng.below(3) { block.push(:answer(word.line, word.number, analysis)) }
   }
@@ -200,6 +207,7 @@ fn typed_line(line: SheetLine) -> Text {
   match line {
     :heading(place, spellings) => "{typed(place)} “{spellings.join(", ").upper_ascii()}!”\n"
     :answer(number, word, analysis) => " {number}.{word}\t{notation(analysis)} \r\n"
+    :marked(number, word, mark, analysis) => "{number}.{word} {mark} {notation(analysis)}\n"
     :skipped(text) | :stray(text) => "{text}\n"
   }
 }
