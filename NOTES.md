@@ -19,7 +19,7 @@
 8. A word is never suggested an analysis that I turned down for it, while that rejection stands.
 9. A rejection is never evidence, and changes how no other word reads.
 10. A sheet confirms all of my answers, just as written, or none, and decides no other word. Read
-    back untouched, it changes nothing.
+    back untouched, it changes nothing, and gives no warning if it's up to date.
 11. A sheet, however old, never changes a confirmed word.
 12. Merging never loses, repeats or reorders a line of either text, and every word keeps just the
     decision that I made about it.
@@ -72,7 +72,9 @@
 - On a sheet, a heading begins with `TEXT:LINE` and a row with `LINE.WORD`, numbered from 1. A mark
   only counts if it stands alone, just after the numbers. A form may have `=` in it or be empty, so
   `1.3 a=b=` and `1.3 =` are both skipped.
-- A skipped row, or a heading of the right text with no answer under it, isn't compared with the
+- A marked row's forms are matched as usual and its glosses exactly, and either mark will do. Anything
+  else after its mark is warned of, even a bare gloss, or `FORM=` for a word that has a suggestion.
+- A skipped row, or a heading of the right text with no answer under it, needn't agree with the
   text. An answer that would be passed over still needs its own line's heading, up to date.
 - A heading is compared with its line as that would be split into words today, so a word that was
   saved with an invisible character at its edge doesn't put it out of date.

@@ -4,14 +4,16 @@ import ./kept { is_word_of }
 import ./notebook { Notebook }
 import ./place { Address, Place }
 import ./refusal { refusal }
-import ./sheet_line { SheetLine, forms_in }
+import ./sheet_line { Row, SheetLine, forms_in }
 import ./transcript { Transcript }
 import ./word { Word }
 
 // `sheet_line` is the place in the file, counting from 1.
 pub data Answer { sheet_line: Int, at: Address, entries: List<Entry> }
+pub data MarkedRow { sheet_line: Int, row: Row }
 pub data Fault { sheet_line: Int, reason: Text }
 
+pub data FilledSheet { answers: List<Answer>, marked: List<MarkedRow> }
 pub data FaultySheet { faults: List<Fault> }
 
 // The rows under one of the text's headings.
@@ -51,30 +53,34 @@ pub spec fn fits(word: Word, entries: [Entry]) -> Bool {
 }
 
 // Returns every answer, even those that are to be passed over, or else fails with every fault.
-pub fn read_answers(notebook: Notebook, name: Str, sheet: Str) -> List<Answer> {
-  claim if succeeds { are_answers_in(result, sheet.lines(), notebook.texts, name) }
-  claim if succeeds { agree(result) }
+pub fn read_sheet(notebook: Notebook, name: Str, sheet: Str) -> FilledSheet {
   claim if succeeds {
-    every answer in result { fits(notebook.word(answer.at), answer.entries) }
+    are_answers_in(result.answers, sheet.lines(), notebook.texts, name)
   }
 
-  (answers, misread) = find_answers(notebook, name, sheet.lines())
-  faults = misread + objections(notebook, answers) + disagreements(answers)
+  claim if succeeds { agree(result.answers) }
+  claim if succeeds {
+    every answer in result.answers { fits(notebook.word(answer.at), answer.entries) }
+  }
+
+  (filled, misread) = find_rows(notebook, name, sheet.lines())
+  faults = misread + objections(notebook, filled.answers) + disagreements(filled.answers)
   if not faults.is_empty() {
     fail FaultySheet { faults: faults.sorted_by(fault => fault.sheet_line) }
   }
 
-  answers
+  filled
 }
 
-fn find_answers(notebook: Notebook, name: Str, lines: [Str]) -> (List<Answer>, List<Fault>) {
+fn find_rows(notebook: Notebook, name: Str, lines: [Str]) -> (FilledSheet, List<Fault>) {
   claim if succeeds and result.1.is_empty() {
-    are_answers_in(result.0, lines, notebook.texts, name)
+    are_answers_in(result.0.answers, lines, notebook.texts, name)
   }
 
   // Each line is split afresh, as its heading is, since an earlier release split words otherwise.
   forms = notebook.texts[notebook.find_text(name)].lines.map(line => forms_in(line.written()))
-  var answers = List<Answer>(), faults = List<Fault>(), block: Block? = none
+  var answers = List<Answer>(), marked = List<MarkedRow>()
+  var faults = List<Fault>(), block: Block? = none
   for index, typed in lines {
     invariant if faults.is_empty() {
       are_answers_in(answers, lines[..index], notebook.texts, name)
@@ -83,6 +89,7 @@ fn find_answers(notebook: Notebook, name: Str, lines: [Str]) -> (List<Answer>, L
     sheet_line = index + 1
     match SheetLine.of(typed) {
       :skipped => {}
+      :marked(row) => marked.push(MarkedRow { sheet_line, row })
       :unreadable =>
         faults.push(Fault { sheet_line, reason: "this is neither a heading nor a row" })
       :heading(heading) if heading.text != name => {
@@ -104,7 +111,7 @@ fn find_answers(notebook: Notebook, name: Str, lines: [Str]) -> (List<Answer>, L
     }
   }
 
-  (answers, faults)
+  (FilledSheet { answers, marked }, faults)
 }
 
 fn check_heading(block: Block?, name: Str, line: Int) {

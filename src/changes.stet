@@ -22,10 +22,11 @@ pub fn Snapshot.of(notebook: Notebook) -> Snapshot {
 
 // Makes a change, and returns a report of the texts that it affects. It may remove a whole text,
 // but not add or move words. A private text's words are only given if it's among those `named`.
+// `change` is given the suggestions from just before it, which are slow to work out again.
 pub fn reporting<E>(
   edit notebook: Notebook,
   named: [Text],
-  change: fn(edit Notebook) fails E,
+  change: fn(edit Notebook, Suggestions) fails E,
 ) -> Text {
   claim before Transcript.may_be_quoted(_, given) { given == named }
   claim if succeeds {
@@ -34,7 +35,7 @@ pub fn reporting<E>(
 
   original = copy notebook
   before = Snapshot.of(original)
-  change(edit notebook)
+  change(edit notebook, before.suggestions)
   report_between(before, Snapshot.of(notebook), named)
 }
 

@@ -1,7 +1,7 @@
 // The commands that change the notebook. Each returns what to tell the linguist.
 import ./aligned { Layout, default_width }
 import ./analysis { Entry, entries_of, notation }
-import ./answers { Answer, agree, fits, read_answers }
+import ./answers { Answer, agree, fits, read_sheet }
 import ./changes {
   Snapshot, report_move, reporting, still_confirmed, tells_of_affected, tells_of_analysis,
   tells_of_move,
@@ -18,6 +18,7 @@ import ./refusal { refusal }
 import ./revision { Revision }
 import ./suggestions { Suggestions }
 import ./transcript { Transcript, printable }
+import ./worksheet
 
 pub fn add(edit notebook: Notebook, text: Transcript) -> Text {
   claim if succeeds { notebook.texts == old notebook.texts + [text] }
@@ -41,7 +42,7 @@ pub fn remove(edit notebook: Notebook, name: Str, is_forced: Bool) -> Text {
     fail refusal("{name} has confirmed words. To lose them with it, add --force")
   }
 
-  report = reporting(edit notebook, [], (edit book) => book.remove(name))
+  report = reporting(edit notebook, [], (edit book, _) => book.remove(name))
   "Removed {name}.\n{report}"
 }
 
@@ -105,7 +106,7 @@ pub fn confirm(edit notebook: Notebook, place: Place, entries: [Entry], may_repl
   was = notebook.word(at).decision
   named = [place.text]
   var report =
-    reporting(edit notebook, named, (edit book) => book.confirm(at, entries, may_replace))
+    reporting(edit notebook, named, (edit book, _) => book.confirm(at, entries, may_replace))
   if was is :confirmed(parts) and entries_of(parts) != entries {
     report.add(still_confirmed(notebook, parts, named))
   }
@@ -122,7 +123,8 @@ pub fn accept(edit notebook: Notebook, places: [Place]) -> Text {
 
   addresses = notebook.find_all_words(places)
   var accepted = List<Address>()
-  report = reporting(edit notebook, names(places), (edit book) => accepted = book.accept(addresses))
+  report =
+    reporting(edit notebook, names(places), (edit book, _) => accepted = book.accept(addresses))
   if accepted.is_empty() { fail refusal("there's no suggestion there to accept") }
   accepted.map(at => confirmation(notebook, at)).join("") + report
 }
@@ -144,16 +146,17 @@ pub fn fill(edit notebook: Notebook, name: Text, sheet: Str) -> Text {
   }
 
   known = notebook.entries()
-  var confirmed = List<Address>()
-  report = reporting(edit notebook, [name], (edit book) => {
-    answers = read_answers(book, name, sheet)
-    confirmed = confirm_all(edit book, answers)
+  var confirmed = List<Address>(), warnings = ""
+  report = reporting(edit notebook, [name], (edit book, earlier) => {
+    filled = read_sheet(book, name, sheet)
+    confirmed = confirm_all(edit book, filled.answers)
+    warnings = worksheet.warnings(book.texts[book.find_text(name)], earlier, filled.marked)
   })
 
-  if confirmed.is_empty() { return "Nothing new to confirm.\n" }
+  if confirmed.is_empty() { return "Nothing new to confirm.\n{warnings}" }
   confirmed.sort_by(at => (at.line, at.word))
   confirmations = confirmed.map(at => confirmation(notebook, at)).join("")
-  confirmations + new_entries(notebook, confirmed, known) + report
+  confirmations + new_entries(notebook, confirmed, known) + report + warnings
 }
 
 // Returns the words that weren't confirmed before.
@@ -245,7 +248,7 @@ pub fn withdraw(edit notebook: Notebook, places: [Place]) -> Text {
 
   addresses = notebook.find_all_words(places)
   count = Set.of(addresses).count(at => notebook.word(at).decision is not :open)
-  report = reporting(edit notebook, names(places), (edit book) => {
+  report = reporting(edit notebook, names(places), (edit book, _) => {
     for at in addresses {
       invariant changes_only_places(old notebook.texts, book.texts, places)
       invariant confirms_nothing(old notebook.texts, book.texts)
@@ -273,7 +276,7 @@ pub fn revise(edit notebook: Notebook, revision: Revision, places: [Place]) -> T
 
   addresses = Set.of(notebook.find_all_words(scope))
   var count = 0
-  report = reporting(edit notebook, names(places), (edit book) => {
+  report = reporting(edit notebook, names(places), (edit book, _) => {
     for at in addresses {
       invariant places.is_empty() or changes_only_places(old notebook.texts, book.texts, places)
 

@@ -8,7 +8,11 @@ import ./transcript { parse_line }
 pub data Heading { text: Text, line: Int, forms: List<Text> }
 pub data Row { line: Int, word: Int, entries: List<Text> }
 
-pub type SheetLine = skipped | heading(Heading) | answer(Row) | unreadable
+fn Row.new(line: Int, word: Int, entries: [Str]) -> Row {
+  Row { line, word, entries: entries.map(entry => copy entry) }
+}
+
+pub type SheetLine = skipped | heading(Heading) | answer(Row) | marked(Row) | unreadable
 
 pub fn SheetLine.of(typed: Str) -> SheetLine {
   fields = unicode.words(typed)
@@ -23,14 +27,15 @@ pub fn SheetLine.of(typed: Str) -> SheetLine {
   match (is_heading, place.word) {
     (true, none) => :heading(Heading { text: place.text, line, forms: forms_in(rest.join(" ")) })
     (false, some(_)) if is_unanswered(rest) => :skipped
-    (false, some(word)) => :answer(Row { line, word, entries: rest.map(entry => copy entry) })
+    (false, some(word)) if rest is ["?" | "??", ..] => :marked(Row(line, word, rest[1..]))
+    (false, some(word)) => :answer(Row(line, word, rest))
     else => :unreadable
   }
 }
 
 // `fields` are what follows a row's numbers.
 fn is_unanswered(fields: [Str]) -> Bool {
-  fields is [] | ["?" | "??", ..] or (fields is [form] and form.ends_with("="))
+  fields is [] | ["?" | "??"] or (fields is [form] and form.ends_with("="))
 }
 
 pub fn forms_in(utterance: Str) -> List<Text> {
@@ -39,8 +44,12 @@ pub fn forms_in(utterance: Str) -> List<Text> {
 
 test "comments, translations and rows with no answer are skipped" {
   expect SheetLine.of(each("", " \t", "#1.1 em=3SG", " > 1.1 em=3SG")) is :skipped
-  expect SheetLine.of("1.2 {each("", "?", "? em=3SG", "?? a=b c=d", "em=", "a=b=", "=")}")
-    is :skipped
+  expect SheetLine.of("1.2 {each("", "?", "??", "em=", "a=b=", "=")}") is :skipped
+}
+
+test "a marked row is no answer, whatever follows its mark" {
+  typed = each("em=3SG", "a=b c=d", "em", "em=")
+  expect SheetLine.of("1.2 {each("?", "??")} {typed}") == :marked(Row(1, 2, typed.words().list()))
 }
 
 test "any other row is an answer, even a mistaken one" {

@@ -1,5 +1,5 @@
 import ./analysis { Entry }
-import ./answers { read_answers }
+import ./answers { read_sheet }
 import ./commands
 import ./transcript { parse_line }
 
@@ -15,7 +15,8 @@ fn notebook_of(drawn: [u8]) -> Notebook {
 
 test "an untouched sheet has no answer and no fault, whatever its words" (drawn: List<u8>) {
   notebook = notebook_of(drawn)
-  expect read_answers(notebook, "1.1", print(notebook, Place { text: "1.1" }, false)).is_empty()
+  expect read_sheet(notebook, "1.1", print(notebook, Place { text: "1.1" }, false)).answers
+    .is_empty()
 }
 
 test "deleting every mark confirms what accept would, whatever the words" (drawn: List<u8>) {
@@ -25,7 +26,8 @@ test "deleting every mark confirms what accept would, whatever the words" (drawn
   }
 
   printed = print(notebook, Place { text: "1.1" }, false)
-  expect read_answers(notebook, "1.1", printed).is_empty()
+  expect read_sheet(notebook, "1.1", printed).answers.is_empty()
+  expect commands.fill(edit notebook, "1.1", printed) == "Nothing new to confirm.\n"
 
   var accepted = copy notebook
   _ = accepted.accept(notebook.find_words(Place { text: "1.1" }))
