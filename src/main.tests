@@ -934,6 +934,20 @@ test "an untouched sheet gets no warning for an old notebook's invisible part or
   })
 }
 
+test "retyping around a rejected word is refused, but respelling it isn't" with scenarios {
+  with_cook(() => {
+    expect refused("retype a:3 --words 'Mi kuk kaukau'")
+      == "word 2 is rejected. Withdraw it first, or retype one spot at a time"
+    expect gloss("retype a:3 --words 'Mi kukim kaukau'") == """
+      a:3
+        1    2      3
+        Mi   kukim  kaukau
+        Mi   kukim  kaukau
+        ***  ***    ***
+      """
+  })
+}
+
 // A story in three parts, with one before it in the notebook, and one after another text.
 fn with_parts(scene: fn()) {
   with_no_notebook(() => {
