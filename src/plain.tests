@@ -287,6 +287,15 @@ fn Book.retype(edit self, place: Place, spellings: [Text]) {
     fail refused("word {word.number} is confirmed. Withdraw it first, or retype one spot at a time")
   }
 
+  for word in lost {
+    if word.decision is not :open
+        and typed.any(other => form_of(other.spelling) == form_of(word.spelling)) {
+      fail refused(
+        "word {word.number} is rejected. Withdraw it first, or retype one spot at a time"
+      )
+    }
+  }
+
   var line = front + typed + back
   for at, edit word in line { word.number = at + 1 }
   @words = @words[..start] + line + @words[end..]

@@ -71,7 +71,7 @@ fn draw_revision(edit rng: Rng, book: Book) -> Request {
   :revise([entry], draw_analysis(edit rng, entry.0), at)
 }
 
-// Drops, adds or changes a word or two in the word's line.
+// Drops, adds or changes a word or two in the word's line, and sometimes shuffles it.
 fn draw_retyping(edit rng: Rng, book: Book, word: Word) -> Request {
   line = Place { text: word.text, line: word.line }
   var spellings = book.words_in([line]).map(each => each.spelling)
@@ -85,6 +85,7 @@ fn draw_retyping(edit rng: Rng, book: Book, word: Word) -> Request {
     }
   }
 
+  if rng.below(3) == 0 { rng.shuffle(edit spellings) }
   :retype(line, spellings)
 }
 
