@@ -68,6 +68,9 @@
 - `retype` keeps the decisions about the unchanged words at a line's start and end, and is refused
   if any word between them is confirmed. If a repeated word could be matched from either end, the
   start wins. Empty `--words` leave the line blank, since a line can't be removed.
+- `retype` is also refused if a word between those ends is rejected or barred, and one of the new
+  words between them matches it, even if only a capital has changed. A word that's respelled or
+  deleted loses its rejection. A refusal names the first confirmed word, or else the first of these.
 - If `join` would misspell any word, as when some have a hyphen, it changes none.
 - On a sheet, a heading begins with `TEXT:LINE` and a row with `LINE.WORD`, numbered from 1. A mark
   only counts if it stands alone, just after the numbers. A form may have `=` in it or be empty, so

@@ -948,6 +948,21 @@ test "retyping around a rejected word is refused, but respelling it isn't" with 
   })
 }
 
+test "a rejected word can be deleted, even if its form stays at the line's unchanged end"
+    with scenarios {
+  with_cook(() => {
+    expect gloss("retype a:3 --words 'Em kuk gaden kuk'").ends_with("***  ***  ***    ?cook")
+    expect gloss("retype a:3 --words 'Mi gaden kuk'").ends_with("***  ***    ?cook")
+  })
+}
+
+test "a refused retyping names a confirmed word before a rejected one" with scenarios {
+  with_cook(() => {
+    _ = gloss("confirm a:3.3 gaden=garden")
+    expect refused("retype a:3 --words 'Mi kuk kaukau'").starts_with("word 3 is confirmed.")
+  })
+}
+
 // A story in three parts, with one before it in the notebook, and one after another text.
 fn with_parts(scene: fn()) {
   with_no_notebook(() => {

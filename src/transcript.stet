@@ -2,8 +2,8 @@
 // a line that begins with > and holds its free translation.
 import unicode
 import ./kept { are_open, confirmed_in, same_ends }
-import ./refusal { refusal }
-import ./spelling { is_invisible }
+import ./refusal { Refusal, refusal }
+import ./spelling { form_of, is_invisible }
 import ./word { Word }
 
 // `opening` is any punctuation that stands alone before the first word, or with no word at all.
@@ -68,7 +68,7 @@ pub fn parse_line(utterance: Str) -> Line {
 }
 
 // Replaces the line's words. Those that are the same at its start and its end keep their decisions,
-// and none of the rest may be confirmed.
+// and none of the rest may be confirmed, or be rejected and typed again.
 pub fn Line.retype(edit self, utterance: Str) {
   claim confirmed_in(@words) == confirmed_in(old @words)
   claim @translation == old @translation
@@ -84,13 +84,22 @@ pub fn Line.retype(edit self, utterance: Str) {
   }
 
   for at in front..@words.size - back {
-    if @words[at].is_confirmed() {
-      fail refusal("word {at + 1} is confirmed. Withdraw it first, or retype one spot at a time")
+    if @words[at].is_confirmed() { fail lost_decision(at, "confirmed") }
+  }
+
+  new_forms = Set.of(line.words[front..line.words.size - back].map(word => form_of(word.spelling)))
+  for at in front..@words.size - back {
+    if @words[at].is_rejected() and new_forms.has(form_of(@words[at].spelling)) {
+      fail lost_decision(at, "rejected")
     }
   }
 
   proof same_ends(@words, line.words, front, back)
   self = line
+}
+
+fn lost_decision(at: Int, decision: Str) -> Refusal {
+  refusal("word {at + 1} is {decision}. Withdraw it first, or retype one spot at a time")
 }
 
 // Tabs become spaces. Other control characters would garble the aligned text, so this returns none.

@@ -27,6 +27,8 @@ pub fn Word.written(self) -> Text { "{@before}{@spelling}{@after}" }
 
 pub fn Word.is_confirmed(self) -> Bool { @decision is :confirmed(_) }
 
+pub fn Word.is_rejected(self) -> Bool { @decision is :rejected | :turned_down(_) }
+
 // A word uses no entries until it's confirmed.
 pub fn Word.entries(self) -> List<Entry> {
   if @decision is :confirmed(parts) { entries_of(parts) } else { [] }
