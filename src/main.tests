@@ -963,6 +963,15 @@ test "a refused retyping names a confirmed word before a rejected one" with scen
   })
 }
 
+test "a sheet with an unusual line break inside a line is refused" with scenarios {
+  with_cook(() => {
+    reason = "this has an unusual line break in it. Lines have to end in LF or CR LF"
+    expect refused("fill a -", "a:2 Em kuk.\n2.1 em=3SG\n2.2 ? kuk=cook\u{2028}2.2 kuk=burn\n")
+      == "sheet line 3: {reason}"
+    expect refused("fill a -", "a:2 Em kuk.\r2.1 em=3SG\r") == "sheet line 1: {reason}"
+  })
+}
+
 // A story in three parts, with one before it in the notebook, and one after another text.
 fn with_parts(scene: fn()) {
   with_no_notebook(() => {
