@@ -1,5 +1,5 @@
 import ./analysis { Entry }
-import ./answers { read_sheet }
+import ./answers { Fault, FaultySheet, read_sheet }
 import ./commands
 import ./transcript { parse_line }
 
@@ -35,4 +35,24 @@ test "deleting every mark confirms what accept would, whatever the words" (drawn
     .map(row => if row.starts_with("2.") { row.replace(" ? ", " ") } else { copy row })
   _ = commands.fill(edit notebook, "1.1", chosen.join("\n"))
   expect notebook == accepted
+}
+
+test "however a line ends, the answer after it is confirmed, or else the sheet is refused" {
+  var notebook = Notebook()
+  notebook.add(Transcript { name: "a", is_private: false, lines: [parse_line("Em kuk")] })
+  original = copy notebook
+  above = each("", "# note", "> She cooks.", "a:1 Em kuk", "1.2", "1.2 ? kuk=cook", "1.1 em=3SG")
+  ending =
+    each("\n", "\r\n", "\r", "\u{b}", "\u{c}", "\u{85}", "\u{2028}", "\u{2029}") + each("", " \n")
+  sheet = "a:1 Em kuk\n1.1 em=3SG\n{above}{ending}1.2 kuk=burn{ending}"
+  if above.is_empty() or ending.has('\n') {
+    expect commands.fill(edit notebook, "a", sheet)
+      .starts_with("Confirmed a:1.1: em=3SG\nConfirmed a:1.2: kuk=burn\n")
+  } else {
+    expect commands.fill(edit notebook, "a", sheet) fails FaultySheet {
+      faults: [Fault { sheet_line: 3, .. }],
+    }
+
+    expect notebook == original
+  }
 }
