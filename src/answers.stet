@@ -92,6 +92,10 @@ fn find_rows(notebook: Notebook, name: Str, lines: [Str]) -> (FilledSheet, List<
       :marked(row) => marked.push(MarkedRow { sheet_line, row })
       :unreadable =>
         faults.push(Fault { sheet_line, reason: "this is neither a heading nor a row" })
+      :has_line_break => {
+        reason = "this has an unusual line break in it. Lines have to end in LF or CR LF"
+        faults.push(Fault { sheet_line, reason })
+      }
       :heading(heading) if heading.text != name => {
         faults.push(Fault { sheet_line, reason: "this heading names a text other than {name}" })
         block = none

@@ -969,6 +969,14 @@ test "a sheet with an unusual line break inside a line is refused" with scenario
     expect refused("fill a -", "a:2 Em kuk.\n2.1 em=3SG\n2.2 ? kuk=cook\u{2028}2.2 kuk=burn\n")
       == "sheet line 3: {reason}"
     expect refused("fill a -", "a:2 Em kuk.\r2.1 em=3SG\r") == "sheet line 1: {reason}"
+
+    // Such a line doesn't begin a block, end one or count as an earlier answer.
+    sheet = "a:2 Em kuk.\na:3 Em\u{b}kuk gaden\n2.1\u{c}em=he\n2.1 em=3SG\n3.1 em=3SG\n"
+    expect refused("fill a -", sheet).replace("\ngloss: ", "\n") == """
+      sheet line 2: {reason}
+      sheet line 3: {reason}
+      sheet line 5: this answer isn't under the heading of a:3
+      """
   })
 }
 

@@ -12,9 +12,18 @@ fn Row.new(line: Int, word: Int, entries: [Str]) -> Row {
   Row { line, word, entries: entries.map(entry => copy entry) }
 }
 
-pub type SheetLine = skipped | heading(Heading) | answer(Row) | marked(Row) | unreadable
+pub type SheetLine =
+  | skipped
+  | heading(Heading)
+  | answer(Row)
+  | marked(Row)
+  | unreadable
+  | has_line_break
 
 pub fn SheetLine.of(typed: Str) -> SheetLine {
+  // An editor may show this as several lines, so even a comment could hide an answer.
+  if unicode.trim(typed).chars.any(c => is_line_break(c)) { return :has_line_break }
+
   fields = unicode.words(typed)
   first = fields.first() else return :skipped
   if first.starts_with("#") or first.starts_with(">") { return :skipped }
@@ -31,6 +40,10 @@ pub fn SheetLine.of(typed: Str) -> SheetLine {
     (false, some(word)) => :answer(Row(line, word, rest))
     else => :unreadable
   }
+}
+
+fn is_line_break(c: Char) -> Bool {
+  c is '\r' | '\u{b}' | '\u{c}' | '\u{85}' | '\u{2028}' | '\u{2029}'
 }
 
 // `fields` are what follows a row's numbers.
