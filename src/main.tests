@@ -58,6 +58,15 @@ test "a text is never added over another, or from a bad file" with scenarios {
   })
 }
 
+test "an invisible character doesn't turn a translation or a blank line into speech"
+    with scenarios {
+  with_no_notebook(() => {
+    expect gloss("add b -", "Em kuk.\n\u{200b}> She cooks.\nMi go.\n\u{2060} \u{ad}\n> I go.\n")
+      == "Added b: 2 lines, 4 words."
+    expect gloss("show b:1").ends_with("‘She cooks.’") and gloss("show b:2").ends_with("‘I go.’")
+  })
+}
+
 test "only adding a text starts a notebook" with scenarios {
   with_no_notebook(() => {
     expect refused(each("texts", "private garden")).starts_with("there's no notebook here")
