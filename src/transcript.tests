@@ -43,10 +43,46 @@ test "translations go with the utterance above them" {
     == ["Em i go.|He left.", "Mi stap|"]
 }
 
+table Blank   | text: Str {
+  space       | " "
+  tab         | "\t"
+  no_break    | "\u{a0}"
+  soft_hyphen | "\u{ad}"
+  zero_width  | "\u{200b}"
+  joiner      | "\u{2060}"
+  order_mark  | "\u{feff}"
+}
+
+table Content | text: Str {
+  nothing     | ""
+  speech      | "Em > kuk."
+  pause       | "…"
+  translation | "> She co\u{ad}oks."
+}
+
+// Each line's words and its translation, or else why the transcript is refused.
+fn outline(source: Str) -> List<Text> {
+  lines = parse_lines(source) catch refused { return [refused.message] }
+  lines.map(line => "{line.words.map(word => word.spelling)}|{line.translation}")
+}
+
+test "a transcript is read as it looks, whatever can't be seen at the start of its lines" (
+  lines: List<(List<Blank>, Content)>,
+) {
+  pasted = lines.map(((blanks, content)) => blanks.map(blank => blank.text).join("") + content.text)
+  expect outline(pasted.join("\n")) == outline(lines.map(line => line.1.text).join("\n"))
+}
+
+test "an utterance keeps the invisible characters at its ends" {
+  expect parse_lines("\u{200b}Em kuk.\u{2060}")[0].written() == "\u{200b}Em kuk.\u{2060}"
+}
+
 test "a transcript that can't be used is refused with its line number" {
   expect parse_lines("\n> He left.") fails refusal("line 2 has no utterance to translate")
   expect parse_lines("a\nb\u{1b}[2J") fails refusal("line 2 has a control character in it")
-  expect parse_lines(" \n") fails refusal("the transcript is empty")
+  expect parse_lines(each(" \n", "\u{200b}\n\u{feff} \u{ad}")) fails refusal(
+    "the transcript is empty"
+  )
 }
 
 test "retyping keeps every confirmed word, or is refused" (
