@@ -116,10 +116,11 @@ pub fn parse_lines(source: Str) -> List<Line> {
   var lines = List<Line>()
   for index, typed in source.trim_prefix("\u{feff}").lines() {
     text = printable(typed) else fail refusal("line {index + 1} has a control character in it")
-    if text.strip_prefix(">") is some(translation) {
+    (_, content) = unicode.split_prefix_where(text, c => c.is_space() or is_invisible(c))
+    if content.strip_prefix(">") is some(translation) {
       edit line = lines.last() else fail refusal("line {index + 1} has no utterance to translate")
       line.translation = unicode.trim("{line.translation} {unicode.trim(translation)}")
-    } else if not text.is_empty() {
+    } else if not content.is_empty() {
       lines.push(parse_line(text))
     }
   }
