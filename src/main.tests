@@ -989,6 +989,14 @@ test "a sheet with an unusual line break inside a line is refused" with scenario
   })
 }
 
+test "a gloss of only an invisible character isn't confirmed" with scenarios {
+  with_cook(() => {
+    expect gloss("fill a -", "a:3 Em kuk gaden\n3.1 em=\u{200b}\n3.2 ? kuk=cook\n3.3 ?\n")
+      == "Nothing new to confirm.\n{warning(3, "a:3.2")}"
+    expect refused("confirm a:2.1 em=\u{200b}").starts_with("a gloss is one word")
+  })
+}
+
 // A story in three parts, with one before it in the notebook, and one after another text.
 fn with_parts(scene: fn()) {
   with_no_notebook(() => {
