@@ -997,6 +997,51 @@ test "a gloss of only an invisible character isn't confirmed" with scenarios {
   })
 }
 
+// An earlier release confirmed the first two words, each with a gloss that can't be seen.
+fn with_blank_glosses(scene: fn()) {
+  words = [saved_word([("Em", "\u{200b}")]), saved_word([("wok", "work"), ("im", "\u{200b}")])]
+  with_saved_words(words + [`{"spelling":"kukim"}`], scene)
+}
+
+test "wherever a new gloss is typed, one of only invisible characters acts as an empty one"
+    with scenarios {
+  with_blank_glosses(() => {
+    // The gloss goes in place of the _.
+    (command, row) = each(
+      ("confirm a:1.3 kukim=_", ""),
+      ("confirm a:1.2 wok=_ im=TR --replace", ""),
+      ("correct wok=work '_'", ""),
+      ("divide wok=work wo=_ k=PL", ""),
+      ("join wokim=_ wok=work im=\u{200b}", ""),
+      ("fill a -", "1.1 em=_"),
+      ("fill a -", "1.3 kukim=_"),
+      ("fill a -", "1.3 ? kukim=_"),
+      ("fill a -", "1.3 kuk=_ im=TR"),
+      ("fill a -", "1.3 kuk=cook im=_"),
+    )
+    sheet = "a:1 Em wokim kukim\n{row}"
+    empty = run_command(command.replace("_", ""), input: sheet.replace("_", ""))
+    saved = read_file("glosses.json")
+    for unseen in ["\u{ad}", "\u{200b}", "\u{2060}", "\u{feff}", "\u{200b}\u{ad}\u{200b}"] {
+      expect run_command(command.replace("_", unseen), input: sheet.replace("_", unseen)) == empty
+      expect read_file("glosses.json") == saved
+    }
+  })
+}
+
+test "a blank gloss that's already saved can be found and mended" with scenarios {
+  with_blank_glosses(() => {
+    expect gloss("examples em=\u{200b}").starts_with("a:1\n")
+    expect gloss("correct em=\u{200b} 3SG") == """
+      Changed em=\u{200b} to em=3SG in 1 confirmed word.
+      a: 1 word changed
+        em=\u{200b}  →  em=3SG  at 1.1
+      """
+    _ = gloss(each("divide im=\u{200b} i=TR m=PL", "join wokim=make wok=work im=\u{200b}"))
+    expect not gloss("dictionary").contains("\u{200b}")
+  })
+}
+
 // A story in three parts, with one before it in the notebook, and one after another text.
 fn with_parts(scene: fn()) {
   with_no_notebook(() => {
