@@ -46,6 +46,9 @@
 - A transcribed hyphen is part of the word's spelling. If it falls between two parts, it stays with
   the first. Such a word is printed with `+` between its parts, as in `wara-+wara`.
 - A gloss has no spaces, `-`, `+` or `=`, and doesn't begin with `?` or `*`.
+- A saved gloss that's wholly invisible can still be named in the old entries of `correct`, `divide`
+  and `join`, and to `examples`. Until it's mended it's suggested, and `accept` confirms it, but it
+  counts as empty in an answer on a sheet.
 - A transcript that's empty, isn't UTF-8 or has a control character other than a tab is refused.
   Blank space at a line's ends is dropped first.
 - The dictionary is the entries that confirmed words use. To record elicited words, add them as a

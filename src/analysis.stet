@@ -28,23 +28,40 @@ pub fn Entry.notation(self) -> Text { "{@form}={@gloss}" }
 
 pub fn notation(entries: [Entry]) -> Text { entries.map(entry => entry.notation()).join(" ") }
 
-pub fn parse_gloss(typed: Str) -> Gloss {
+pub fn empty_if_invisible(gloss: Str) -> Str {
+  if gloss.chars.all(c => is_invisible(c)) { "" } else { gloss }
+}
+
+pub fn parse_gloss(typed: Str) -> Gloss { parse_saved_gloss(empty_if_invisible(typed)) }
+
+pub fn parse_entry(typed: Str) -> Entry {
+  entry = parse_saved_entry(typed)
+  Entry { ..entry, gloss: parse_gloss(entry.gloss) }
+}
+
+pub fn parse_entries(typed: [Text]) -> List<Entry> { typed.map(entry => parse_entry(entry)) }
+
+fn parse_saved_gloss(typed: Str) -> Gloss {
   Gloss.of(typed) else fail refusal(
     "a gloss is one word, such as go.down. It can't have -, + or = in it, or begin with ? or *"
   )
 }
 
-pub fn parse_entry(typed: Str) -> Entry {
+// For an entry that's only looked up. An earlier release may have saved it with an invisible gloss,
+// and it has to be named to be mended.
+pub fn parse_saved_entry(typed: Str) -> Entry {
   (spelling, gloss) = typed.cut_last('=')
   form = form_of(spelling)
   if not form.is_empty() and gloss is some(label) {
-    return Entry { form, gloss: parse_gloss(label) }
+    return Entry { form, gloss: parse_saved_gloss(label) }
   }
 
   fail refusal("write {typed} as FORM=GLOSS, as in wok=work")
 }
 
-pub fn parse_entries(typed: [Text]) -> List<Entry> { typed.map(entry => parse_entry(entry)) }
+pub fn parse_saved_entries(typed: [Text]) -> List<Entry> {
+  typed.map(entry => parse_saved_entry(entry))
+}
 
 pub spec fn joined(parts: [Part]) -> [u8] { parts.flat_map(part => part.spelling.bytes) }
 

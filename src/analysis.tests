@@ -26,3 +26,8 @@ test "an entry needs a form and a gloss that can be printed unambiguously" {
   typed = each("wok", "=work", "-=work", "wok=", "wok=go down", "wok=a-b", "wok=?a", "wok=a\u{1b}")
   expect parse_entry(typed) fails _
 }
+
+test "a gloss that has anything visible keeps its invisible characters" {
+  gloss = each("\u{200b}go", "g\u{ad}o", "go\u{2060}")
+  expect parse_entry("wok={gloss}").gloss == gloss
+}

@@ -1,7 +1,7 @@
 // What one line of a filled-in worksheet is, going by that line alone.
 import unicode
 import ./place { Place, parse_place }
-import ./spelling { form_of }
+import ./spelling { form_of, visible }
 import ./transcript { parse_line }
 
 // The numbers count from 1, as they're typed.
@@ -48,7 +48,7 @@ fn is_line_break(c: Char) -> Bool {
 
 // `fields` are what follows a row's numbers.
 fn is_unanswered(fields: [Str]) -> Bool {
-  fields is [] | ["?" | "??"] or (fields is [form] and form.ends_with("="))
+  fields is [] | ["?" | "??"] or (fields is [form] and visible(form).ends_with("="))
 }
 
 pub fn forms_in(utterance: Str) -> List<Text> {

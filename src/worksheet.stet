@@ -1,6 +1,6 @@
 // A worksheet: the unconfirmed words of a text, laid out to be filled in and read back.
 import unicode
-import ./analysis { notation }
+import ./analysis { empty_if_invisible, notation }
 import ./answers { MarkedRow }
 import ./notebook { Notebook }
 import ./place { Address, Place }
@@ -85,8 +85,8 @@ pub fn warnings(text: Transcript, earlier: Suggestions, marked: [MarkedRow]) -> 
 fn comparable(entries: Str) -> Text {
   unicode.words(entries)
     .map(entry => {
-      (spelling, _) = entry.cut_last('=')
-      form_of(spelling) + entry[spelling.size..]
+      (spelling, some(gloss)) = entry.cut_last('=') else return copy entry
+      "{form_of(spelling)}={empty_if_invisible(gloss)}"
     })
     .join(" ")
 }
