@@ -61,6 +61,7 @@ answer() {
 expect '^200\.10 ' sheet t5
 mv out untouched
 expect '^Nothing new' fill t5 untouched
+test "$(cat out)" = 'Nothing new to confirm.'
 answer t5
 expect '^Confirmed t5:200.10' fill t5 answers
 test -z "$("$PROGRAM" sheet t5)"
@@ -84,12 +85,15 @@ lines = [line for text in json.load(open("glosses.json", "rb"))["texts"] for lin
 assert story == {"name": "story", "is_private": False, "lines": lines}
 PY
 
-# A transcript with no line breaks is one very long line. Not one of its faults is left out.
+# A transcript with no line breaks is one very long line. No fault or warning is left out.
 python3 -c 'print(*(f"w{n}" for n in range(200000)))' > unbroken.txt
 expect '200,\?000 words' add unbroken unbroken.txt
 answer unbroken
 sed 's/=new/x=new/' answers | "$PROGRAM" fill unbroken - 2> faults && exit 1
 test "$(grep -c '^gloss: sheet line' faults)" = 200000
+sed -E '2,$s/ / ? /' answers > marked
+expect '^Nothing new' fill unbroken marked
+test "$(grep -c '^Skipped sheet line' out)" = 200000
 expect '^Confirmed unbroken:1.200000' fill unbroken answers
 expect '^Removed' remove unbroken --force
 
