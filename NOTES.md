@@ -1,9 +1,8 @@
 # Notes
 
 ## Open questions
-- **What should merging a private part into a public text do?** It's refused, since the part's lines
-  would then be quoted, against rule 4. Run `private TEXT` or `public PART` first. The alternative
-  is to make the whole text private, but a merge can't be undone.
+- **Should `accept` confirm a blank gloss that an old notebook suggests?** It does, since that gloss
+  isn't new, and one `correct` mends all its uses. The alternative is never to suggest it.
 
 ## Rules that must always hold
 1. The parts of a word always join back into the word exactly as I transcribed it, invisible
@@ -78,8 +77,8 @@
 - On a sheet, a heading begins with `TEXT:LINE` and a row with `LINE.WORD`, numbered from 1. A mark
   only counts if it stands alone, just after the numbers. A form may have `=` in it or be empty, so
   `1.3 a=b=` and `1.3 =` are both skipped.
-- A marked row's forms are matched as usual and its glosses exactly, and either mark will do. Anything
-  else after its mark is warned of, even a bare gloss, or `FORM=` for a word that has a suggestion.
+- A marked row's forms are matched as usual and its glosses exactly, and either mark will do.
+  Anything else after its mark is warned of, even a bare gloss, or `FORM=` for a suggested word.
 - A skipped row, or a heading of the right text with no answer under it, needn't agree with the
   text. An answer that would be passed over still needs its own line's heading, up to date.
 - A heading is compared with its line as that would be split into words today, so a word that was
@@ -89,7 +88,8 @@
 - A faulty answer is listed each time that it's written.
 - An answer under a wrong or outdated heading gets only that fault, and doesn't count as an earlier
   answer. So mending a heading can bring out more faults.
-- A public part may be merged into a private text, and its lines are then private.
+- A public part may be merged into a private text, and its lines are then private. A private part
+  is never merged into a public text.
 - Merging can change which of two tied analyses comes first in the notebook. Its reply then reports
   the words that read differently, in every text, by their new places.
 - The exit code is 1 if a command is refused or a file can't be used, 2 for a wrong command line,

@@ -1,4 +1,6 @@
 # Reviews
+Since these two reviews, their three bugs have been fixed, and so have the corrected row that was
+dropped and the rejection that `retype` forgot. The owner has settled their other points as built.
 
 ## 2027-01-08, of af36c5f
 A second review of the same code, which looked where the one below didn't. **It found no new bug.**
