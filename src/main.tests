@@ -2,37 +2,38 @@
 import server/scenarios {
   CommandResult, check_all_or_nothing, check_concurrent, read_file, run_command, write_file,
 }
+import ./command_tests/fixtures {
+  saved_word, with_analyses, with_rejection, with_saved_words, with_suggestion_and_rejection,
+  with_texts, with_undivided_entry, with_work_to_do,
+}
 import ./sessions
 
-const garden = "Em wokim gaden.\n> She makes a garden.\nMi kuk, na em kukim kaukau.\n"
+pub const garden = "Em wokim gaden.\n> She makes a garden.\nMi kuk, na em kukim kaukau.\n"
 const rite = "Tambaran wokim mambu.\n> The spirit makes the flutes.\n"
 
+// Starts a machine that has just the transcripts garden.txt and rite.txt.
+pub fn with_no_notebook(scene: fn()) {
+  scenarios.run(main, autostart: false, files: [("garden.txt", garden), ("rite.txt", rite)], scene)
+}
+
 // Runs a command that has to succeed, and returns what it printed, less the last newline.
-fn gloss(arguments: Str, input: Str = "") -> Text {
+pub fn gloss(arguments: Str, input: Str = "") -> Text {
   result = run_command(arguments, input: input)
   expect result.stderr == "" and result.exit_code == 0
   result.stdout.trim_suffix("\n")
 }
 
 // Runs a command that has to fail and leave the notebook alone, and returns its message.
-fn refused(arguments: Str, input: Str = "") -> Text {
+pub fn refused(arguments: Str, input: Str = "") -> Text {
   saved = read_file("glosses.json")
   result = run_command(arguments, input: input)
   expect result.stdout == "" and result.exit_code == 1 and read_file("glosses.json") == saved
   result.stderr.trim_prefix("gloss: ").trim_suffix("\n")
 }
 
-fn with_no_notebook(scene: fn()) {
-  scenarios.run(main, autostart: false, files: [("garden.txt", garden), ("rite.txt", rite)], scene)
-}
-
-// Starts with the public text "garden" and the private text "rite".
-fn with_texts(scene: fn()) {
-  with_no_notebook(() => {
-    expect gloss("add garden garden.txt") == "Added garden: 2 lines, 9 words."
-    expect gloss("add rite rite.txt --private") == "Added rite (private): 1 line, 3 words."
-    scene()
-  })
+// Reads back a sheet that has to be refused, and returns its faults, one on each line.
+pub fn sheet_faults(name: Str, sheet: Str) -> Text {
+  refused("fill {name} -", sheet).replace("\ngloss: ", "\n")
 }
 
 test "texts are kept, and can be marked private or public" with scenarios {
@@ -246,18 +247,6 @@ test "a rejected word is suggested again once its entry is corrected" with scena
   })
 }
 
-// The word b:1.1 has turned down both the analyses that the text "a" has for it.
-fn with_rejection(scene: fn()) {
-  with_no_notebook(() => {
-    _ = gloss("add a -", "wokim wokim")
-    _ = gloss("add b -", "Wokim")
-    _ = gloss("confirm a:1.1 wokim=carve")
-    _ = gloss("confirm a:1.2 wokim=make")
-    expect gloss("reject b:1.1") == "b:1.1 stays unknown until another analysis fits it."
-    scene()
-  })
-}
-
 test "a rejected word's new suggestion is reported as it comes and goes" with scenarios {
   with_rejection(() => {
     expect gloss("divide wokim=make wok=work im=TR") == """
@@ -323,15 +312,6 @@ test "a word that's rejected with nothing to turn down gets no suggestion" with 
   })
 }
 
-// Starts with a notebook that an earlier release saved. Its text "a" has one line, of these words.
-fn with_saved_words(words: [Text], scene: fn()) {
-  with_no_notebook(() => {
-    notebook = `{"texts":[{"name":"a","is_private":false,"lines":[{"words":[WORDS]}]}]}`
-    write_file("glosses.json", notebook.replace("WORDS", words.join(",")))
-    scene()
-  })
-}
-
 test "a rejection that was saved with no analyses stands, even if it's repeated" with scenarios {
   with_saved_words(
     [
@@ -362,13 +342,6 @@ test "words that were saved with invisible characters keep their places, and are
     expect gloss("show a").lines()[3].words().list().join(" ")
       == "wo\u{ad}k-im \u{feff}wok-im wok-im\u{200b} wok-im wo\u{200c}kim \u{2060}"
   })
-}
-
-// A confirmed word as it's saved, with each part's spelling and gloss.
-fn saved_word(parts: [(Str, Str)]) -> Text {
-  spelling = parts.map(part => part.0).join("")
-  saved = parts.map(part => "\{\"spelling\":\"{part.0}\",\"gloss\":\"{part.1}\"}").join(",")
-  "\{\"spelling\":\"{spelling}\",\"decision\":\{\"confirmed\":[{saved}]}}"
 }
 
 test "a saved part keeps an invisible character at its start, and has the usual entry"
@@ -412,16 +385,6 @@ test "unknown forms are listed by frequency, with no help from a private text" w
     expect gloss("unknown").contains("1  kukim ")
     _ = gloss("private garden")
     expect gloss("unknown") == "No form is unknown.\nLeft out: 2 private texts."
-  })
-}
-
-// The suffix -im is confirmed only in the private text, and kuk only in the public one.
-fn with_analyses(scene: fn()) {
-  with_texts(() => {
-    _ = gloss("confirm rite:1.1 tambaran=spirit")
-    _ = gloss("confirm rite:1.2 wok=work im=TR")
-    _ = gloss("confirm garden:2.2 kuk=cook")
-    scene()
   })
 }
 
@@ -487,18 +450,6 @@ test "changing an analysis reports the texts that it affects, and what's left as
         wokim=make        →  ***  at 1.1
         ??wok=work im=TR  →  ***  at 2.2, 2.4
       """
-  })
-}
-
-// The word wokim is confirmed whole in both texts, and suggested in a third.
-fn with_undivided_entry(scene: fn()) {
-  with_texts(() => {
-    _ = gloss("add house -", "Wokim haus.")
-    write_file("house.sheet", "house:1 Wokim haus.\n1.1 wok=work im=TR\n1.2 haus=house\n")
-    _ = gloss("confirm garden:1.2 wokim=make")
-    _ = gloss("confirm garden:2.2 kuk=cook")
-    _ = gloss("accept rite")
-    scene()
   })
 }
 
@@ -652,22 +603,6 @@ test "a long name, word or gloss adds no padding to a list's other rows" with sc
   })
 }
 
-// The text "b" has words of every kind: confirmed, suggested, in doubt, unknown and rejected.
-fn with_work_to_do(scene: fn()) {
-  with_no_notebook(() => {
-    _ = gloss("add a -", "Em wokim gaden.\nKuk, kuk!")
-    _ = gloss("add b -", "Em kukim kaukau.\n> She roasts sweet potato.\nWok!\n\"Painim em,\" wok.")
-    _ = gloss("add rite - --private", "Em kuk.\nKaukau em kukim.\n> A secret.")
-    _ = gloss("confirm a:1.1 em=3SG")
-    _ = gloss("confirm a:1.2 wok=work im=TR")
-    _ = gloss("confirm a:2.1 kuk=cook")
-    _ = gloss("accept a:2 b:2")
-    _ = gloss("confirm rite:1.2 kuk=burn")
-    _ = gloss("reject b:3.3")
-    scene()
-  })
-}
-
 test "a sheet has rows for the unconfirmed words of a text, a line or a word" with scenarios {
   with_work_to_do(() => {
     expect gloss("sheet b") == """
@@ -806,7 +741,7 @@ test "every fault in a sheet is listed, in order, and no answer is confirmed" wi
       b:9 Em.
       9.1 em=3SG
       """
-    expect refused("fill b -", sheet).replace("\ngloss: ", "\n") == """
+    expect sheet_faults("b", sheet) == """
       sheet line 4: 1.2 was answered above as kuk=cook im=TR
       sheet line 7: the parts pan=find im=TR don't join up to spell Painim
       sheet line 8: the parts pin=find im=TR don't join up to spell Painim
@@ -835,7 +770,7 @@ test "a heading has to have just its line's words, if there's an answer under it
 test "a private text's sheet isn't quoted when it's read into another text" with scenarios {
   with_work_to_do(() => {
     sheet = "# private\nrite:1 Em kuk.\n1.2 kuk=burn\n1.1 em\nEm kuk.\n"
-    expect refused("fill b -", sheet).replace("\ngloss: ", "\n") == """
+    expect sheet_faults("b", sheet) == """
       sheet line 2: this heading names a text other than b
       sheet line 3: this answer isn't under the heading of b:1
       sheet line 4: this answer isn't under the heading of b:1
@@ -863,18 +798,8 @@ test "a sheet of words that were saved with invisible characters reads back" wit
   })
 }
 
-// The word kuk is confirmed as cook at a:1.1, suggested at a:2.2 and rejected at a:3.2.
-fn with_cook(scene: fn()) {
-  with_no_notebook(() => {
-    _ = gloss("add a -", "kuk\nEm kuk.\nEm kuk gaden")
-    _ = gloss("confirm a:1.1 kuk=cook")
-    _ = gloss("reject a:3.2")
-    scene()
-  })
-}
-
 test "a row that's corrected but still marked is skipped with a warning" with scenarios {
-  with_cook(() => {
+  with_suggestion_and_rejection(() => {
     sheet = "a:2 Em kuk.\n2.1 em=3SG\n2.2 ? kuk=burn\n2.2 ? kuk=cook\n2.1 ? em=he\n"
     expect gloss("fill a - --dry-run", sheet) == """
       Confirmed a:2.1: em=3SG
@@ -892,7 +817,7 @@ fn warning(sheet_line: Int, word: Str) -> Text {
 
 test "warnings come in the file's order, whatever the headings and however a row is wrong"
     with scenarios {
-  with_cook(() => {
+  with_suggestion_and_rejection(() => {
     entries = each("kuk=Cook", "kuk=cook\u{200b}", "burn", "kuk=", "kuk=a-b", "kuk=cook im=TR")
     sheet = "3.2 ? kuk=cook\n{each("", "a:1 kuk", "a:2 Mi go.")}\n2.2 ?? {entries}\n2.1 ? em=he\n"
     expect gloss("fill a -", sheet)
@@ -908,7 +833,7 @@ test "warnings come in the file's order, whatever the headings and however a row
 
 test "a marked row gets no warning if it's as printed, or its word is confirmed or missing"
     with scenarios {
-  with_cook(() => {
+  with_suggestion_and_rejection(() => {
     row = each(
       "2.2 ?? K\u{ad}uk-=cook",
       "2.1 ? em=",
@@ -922,7 +847,7 @@ test "a marked row gets no warning if it's as printed, or its word is confirmed 
 }
 
 test "a marked row is compared with the suggestions from just before its sheet" with scenarios {
-  with_cook(() => {
+  with_suggestion_and_rejection(() => {
     sheet = "a:2 Em kuk.\n2.1 em=3SG\n3.1 ? em=3SG\n"
     expect gloss("fill a -", sheet).ends_with(warning(3, "a:3.1"))
     expect gloss("fill a -", sheet) == "Nothing new to confirm."
@@ -944,7 +869,7 @@ test "an untouched sheet gets no warning for an old notebook's invisible part or
 }
 
 test "retyping around a rejected word is refused, but respelling it isn't" with scenarios {
-  with_cook(() => {
+  with_suggestion_and_rejection(() => {
     expect refused("retype a:3 --words 'Mi kuk kaukau'")
       == "word 2 is rejected. Withdraw it first, or retype one spot at a time"
     expect gloss("retype a:3 --words 'Mi kukim kaukau'") == """
@@ -959,21 +884,21 @@ test "retyping around a rejected word is refused, but respelling it isn't" with 
 
 test "a rejected word can be deleted, even if its form stays at the line's unchanged end"
     with scenarios {
-  with_cook(() => {
+  with_suggestion_and_rejection(() => {
     expect gloss("retype a:3 --words 'Em kuk gaden kuk'").ends_with("***  ***  ***    ?cook")
     expect gloss("retype a:3 --words 'Mi gaden kuk'").ends_with("***  ***    ?cook")
   })
 }
 
 test "a refused retyping names a confirmed word before a rejected one" with scenarios {
-  with_cook(() => {
+  with_suggestion_and_rejection(() => {
     _ = gloss("confirm a:3.3 gaden=garden")
     expect refused("retype a:3 --words 'Mi kuk kaukau'").starts_with("word 3 is confirmed.")
   })
 }
 
 test "a sheet with an unusual line break inside a line is refused" with scenarios {
-  with_cook(() => {
+  with_suggestion_and_rejection(() => {
     reason = "this has an unusual line break in it. Lines have to end in LF or CR LF"
     expect refused("fill a -", "a:2 Em kuk.\n2.1 em=3SG\n2.2 ? kuk=cook\u{2028}2.2 kuk=burn\n")
       == "sheet line 3: {reason}"
@@ -981,7 +906,7 @@ test "a sheet with an unusual line break inside a line is refused" with scenario
 
     // Such a line doesn't begin a block, end one or count as an earlier answer.
     sheet = "a:2 Em kuk.\na:3 Em\u{b}kuk gaden\n2.1\u{c}em=he\n2.1 em=3SG\n3.1 em=3SG\n"
-    expect refused("fill a -", sheet).replace("\ngloss: ", "\n") == """
+    expect sheet_faults("a", sheet) == """
       sheet line 2: {reason}
       sheet line 3: {reason}
       sheet line 5: this answer isn't under the heading of a:3
@@ -990,7 +915,7 @@ test "a sheet with an unusual line break inside a line is refused" with scenario
 }
 
 test "a gloss of only an invisible character isn't confirmed" with scenarios {
-  with_cook(() => {
+  with_suggestion_and_rejection(() => {
     expect gloss("fill a -", "a:3 Em kuk gaden\n3.1 em=\u{200b}\n3.2 ? kuk=cook\n3.3 ?\n")
       == "Nothing new to confirm.\n{warning(3, "a:3.2")}"
     expect refused("confirm a:2.1 em=\u{200b}").starts_with("a gloss is one word")
@@ -1187,7 +1112,7 @@ test "after a merge, the text's old sheet is read back, and the part's is refuse
     other = gloss("sheet part2:1").replace("1.1 ?", "1.1")
     _ = gloss("merge story part2")
     _ = gloss("merge story end")
-    expect refused("fill story -", other).replace("\ngloss: ", "\n") == """
+    expect sheet_faults("story", other) == """
       sheet line 1: this heading names a text other than story
       sheet line 3: this answer isn't under the heading of story:1
       """
