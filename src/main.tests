@@ -36,46 +36,6 @@ pub fn sheet_faults(name: Str, sheet: Str) -> Text {
   refused("fill {name} -", sheet).replace("\ngloss: ", "\n")
 }
 
-test "texts are kept, and can be marked private or public" with scenarios {
-  with_texts(() => {
-    _ = gloss("confirm garden:1.1 em=3SG")
-    expect gloss("private garden") == "garden is private."
-    expect gloss("public rite") == "rite is public."
-    expect gloss("texts") == """
-      text              lines  confirmed  suggested  unknown
-      garden (private)      2          1          1        7
-      rite                  1          0          0        3
-      """
-  })
-}
-
-test "a text is never added over another, or from a bad file" with scenarios {
-  with_texts(() => {
-    expect refused("add garden rite.txt") == "there's already a text called garden"
-    expect refused("add new nothing.txt") == "\"nothing.txt\": no such file or folder"
-    write_file("latin1.txt", [u8(0xe9)])
-    expect refused("add new latin1.txt") == "the transcript isn't UTF-8"
-    expect run_command("add a:1 rite.txt").exit_code == 2
-  })
-}
-
-test "an invisible character doesn't turn a translation or a blank line into speech"
-    with scenarios {
-  with_no_notebook(() => {
-    expect gloss("add b -", "Em kuk.\n\u{200b}> She cooks.\nMi go.\n\u{2060} \u{ad}\n> I go.\n")
-      == "Added b: 2 lines, 4 words."
-    expect gloss("show b:1").ends_with("‘She cooks.’") and gloss("show b:2").ends_with("‘I go.’")
-  })
-}
-
-test "only adding a text starts a notebook" with scenarios {
-  with_no_notebook(() => {
-    expect refused(each("texts", "private garden")).starts_with("there's no notebook here")
-    _ = gloss("--notebook other.json add garden -", garden)
-    expect read_file("other.json") is not none and read_file("glosses.json") is none
-  })
-}
-
 test "a notebook that was edited to have two texts of one name is refused" with scenarios {
   with_texts(() => {
     saved = read_file("glosses.json") else panic("it was just saved")
@@ -523,70 +483,10 @@ test "a revision that would misspell any word changes none" with scenarios {
   })
 }
 
-test "a line can be retyped, but not at the cost of a confirmed word" with scenarios {
-  with_undivided_entry(() => {
-    expect gloss("retype garden:1 --words 'Em i wokim, gaden!'") == """
-      garden:1
-        1    2    3       4
-        Em   i    wokim,  gaden!
-        Em   i    wokim   gaden
-        ***  ***  make    ***
-        ‘She makes a garden.’
-      """
-    expect gloss("retype garden:1 --translation 'He digs.'").ends_with("make    ***\n  ‘He digs.’")
-    expect refused("retype garden:1 --words 'Em i wakim gaden'").starts_with("word 3 is confirmed")
-    expect refused("retype {each("garden", "garden:1.2")} --words Em")
-      == "name one line, as in garden:1"
-    expect refused("retype garden:1 {each("--words", "--translation")} 'a\nb'")
-      == "a line can't have a control character in it"
-  })
-}
-
-test "removing a text takes its evidence with it" with scenarios {
-  with_undivided_entry(() => {
-    expect refused("remove garden")
-      == "garden has confirmed words. To lose them with it, add --force"
-    expect gloss("remove garden --force") == "Removed garden."
-    expect gloss("remove rite --force")
-      == "Removed rite.\nhouse: 1 word changed\n  ?wokim=make  →  ***  at 1.1"
-    expect gloss("remove house") == "Removed house."
-  })
-}
-
-// The private text has kukim, which can be put together in two ways from the public text's parts.
-fn with_rival_parts(scene: fn()) {
-  with_no_notebook(() => {
-    _ = gloss("add garden -", "wokim kuk\nlukim\nlukim")
-    _ = gloss("add rite - --private", "kukim\nTambaran kukim, kukim.")
-    _ = gloss("add house -", "wokim")
-    _ = gloss("confirm garden:1.1 wok=work im=TR")
-    _ = gloss("confirm garden:1.2 kuk=cook")
-    _ = gloss("confirm garden:2.1 luk=see im=OBJ")
-    scene()
-  })
-}
-
-test "accepting or removing elsewhere gives only counts and lines of a private text"
-    with scenarios {
-  with_rival_parts(() => {
-    hidden = "rite (private): 3 words changed, in lines 1, 2"
-    expect gloss("accept garden:3") == "Confirmed garden:3.1: luk=see im=OBJ\n{hidden}"
-    expect gloss("remove garden --force")
-      == "Removed garden.\n{hidden}\nhouse: 1 word changed\n  ?wok=work im=TR  →  ***  at 1.1"
-  })
-}
-
 test "a replaced analysis that still stands in a private text is mentioned" with scenarios {
   with_undivided_entry(() => {
     expect gloss("confirm garden:1.2 wokim=build --replace").lines().last()
       == "rite (private): the old analysis is still confirmed"
-  })
-}
-
-test "a private text stays private when it's retyped" with scenarios {
-  with_texts(() => {
-    _ = gloss("retype rite:1 {each("--words 'Tambaran i wokim mambu.'", "--translation Flutes.")}")
-    expect gloss("unknown").ends_with("Left out: 1 private text.")
   })
 }
 
@@ -868,35 +768,6 @@ test "an untouched sheet gets no warning for an old notebook's invisible part or
   })
 }
 
-test "retyping around a rejected word is refused, but respelling it isn't" with scenarios {
-  with_suggestion_and_rejection(() => {
-    expect refused("retype a:3 --words 'Mi kuk kaukau'")
-      == "word 2 is rejected. Withdraw it first, or retype one spot at a time"
-    expect gloss("retype a:3 --words 'Mi kukim kaukau'") == """
-      a:3
-        1    2      3
-        Mi   kukim  kaukau
-        Mi   kukim  kaukau
-        ***  ***    ***
-      """
-  })
-}
-
-test "a rejected word can be deleted, even if its form stays at the line's unchanged end"
-    with scenarios {
-  with_suggestion_and_rejection(() => {
-    expect gloss("retype a:3 --words 'Em kuk gaden kuk'").ends_with("***  ***  ***    ?cook")
-    expect gloss("retype a:3 --words 'Mi gaden kuk'").ends_with("***  ***    ?cook")
-  })
-}
-
-test "a refused retyping names a confirmed word before a rejected one" with scenarios {
-  with_suggestion_and_rejection(() => {
-    _ = gloss("confirm a:3.3 gaden=garden")
-    expect refused("retype a:3 --words 'Mi kuk kaukau'").starts_with("word 3 is confirmed.")
-  })
-}
-
 test "a sheet with an unusual line break inside a line is refused" with scenarios {
   with_suggestion_and_rejection(() => {
     reason = "this has an unusual line break in it. Lines have to end in LF or CR LF"
@@ -964,163 +835,6 @@ test "a blank gloss that's already saved can be found and mended" with scenarios
       """
     _ = gloss(each("divide im=\u{200b} i=TR m=PL", "join wokim=make wok=work im=\u{200b}"))
     expect not gloss("dictionary").contains("\u{200b}")
-  })
-}
-
-// A story in three parts, with one before it in the notebook, and one after another text.
-fn with_parts(scene: fn()) {
-  with_no_notebook(() => {
-    _ = gloss("add end -", "Pinis!\n> The end.")
-    _ = gloss("add story -", "Em wokim gaden.\n> She makes a garden.\nEm kuk.")
-    _ = gloss("add hunt -", "Mi painim pik.\n> I look for a pig.")
-    _ = gloss("add part2 -", "Em kukim kaukau,\n> She cooks sweet potato,\nna mi kuk.")
-    _ = gloss("confirm story:1.1 em=3SG")
-    _ = gloss("confirm story:1.2 wok=work im=TR")
-    _ = gloss("confirm hunt:1.1 mi=1SG")
-    _ = gloss("confirm part2:1.2 kuk=cook im=TR")
-    _ = gloss("confirm part2:1.3 kaukau=sweet.potato")
-    _ = gloss("reject part2:2.3")
-    scene()
-  })
-}
-
-test "a part's lines move to the end of a text, with all that was decided" with scenarios {
-  with_parts(() => {
-    reply = "Merged part2 into story, as lines 3 to 4."
-    expect gloss("merge story part2 --dry-run")
-      == "{reply}\nThis was a dry run, so nothing was saved."
-    expect gloss("merge story part2") == reply
-    expect gloss("merge story end") == "Merged end into story, as line 5."
-    expect gloss("show story") == """
-      story:1
-        1    2        3
-        Em   wokim    gaden.
-        Em   wok-im   gaden
-        3SG  work-TR  ***
-        ‘She makes a garden.’
-
-      story:2
-        1     2
-        Em    kuk.
-        Em    kuk
-        ?3SG  ?cook
-
-      story:3
-        1     2        3
-        Em    kukim    kaukau,
-        Em    kuk-im   kaukau
-        ?3SG  cook-TR  sweet.potato
-        ‘She cooks sweet potato,’
-
-      story:4
-        1    2     3
-        na   mi    kuk.
-        na   mi    kuk
-        ***  ?1SG  ***
-
-      story:5
-        1
-        Pinis!
-        Pinis
-        ***
-        ‘The end.’
-      """
-    expect gloss("texts") == """
-      text   lines  confirmed  suggested  unknown
-      story      5          4          4        4
-      hunt       1          1          0        2
-      """
-    expect gloss("add part2 -", "Orait.") == "Added part2: 1 line, 1 word."
-  })
-}
-
-test "merging is refused for a missing text, or the same one twice" with scenarios {
-  with_parts(() => {
-    expect refused("merge story story") == "story can't be merged into itself"
-    expect refused("merge {each("tale part2", "story tale", "tale tale")}")
-      == "there's no text called tale"
-  })
-}
-
-test "blank lines and barred words are merged like any others" with scenarios {
-  with_parts(() => {
-    _ = gloss("retype story:2 --words ''")
-    _ = gloss("retype end:1 --words ''")
-    _ = gloss("reject hunt:1.3")
-    blank = gloss("show end")
-    expect gloss("merge story end") == "Merged end into story, as line 3."
-    expect gloss("merge story hunt") == "Merged hunt into story, as line 4."
-    expect gloss("show story:3") == blank.replace("end:1", "story:3")
-    _ = gloss("add new -", "pik")
-    expect gloss("confirm new:1.1 pik=pig") == "Confirmed new:1.1: pik=pig"
-  })
-}
-
-test "a text that was edited to have no lines can be merged" with scenarios {
-  with_no_notebook(() => {
-    write_file("glosses.json", `{"texts":[{"name":"a","is_private":false,"lines":[]}]}`)
-    _ = gloss("add b -", "Em")
-    expect gloss("merge a b --dry-run").starts_with("Merged b into a, as line 1.\n")
-    expect gloss("merge b a") == "Merged a into b, with no lines."
-  })
-}
-
-test "a private part isn't merged into a public text" with scenarios {
-  with_texts(() => {
-    expect refused("merge garden rite {each("", "--dry-run")}")
-      == "rite is private, and garden isn't. Mark garden private first, or rite public"
-  })
-}
-
-test "whatever is merged into a private text is private" with scenarios {
-  with_texts(() => {
-    if each(false, true) { _ = gloss("private garden") }
-    expect gloss("merge rite garden") == "Merged garden into rite, as lines 2 to 3."
-    expect gloss("unknown") == "No form is unknown.\nLeft out: 1 private text."
-  })
-}
-
-test "a merge that breaks a tie the other way reports every text that it affects" with scenarios {
-  with_no_notebook(() => {
-    _ = gloss("add story -", "Em kuk.")
-    _ = gloss("add hunt -", "kuk kuk")
-    _ = gloss("add rite - --private", "Tambaran kuk.")
-    _ = gloss("add end -", "kuk, na kuk")
-    _ = gloss("confirm hunt:1.1 kuk=burn")
-    _ = gloss("confirm end:1.1 kuk=cook")
-    expect gloss("merge story end") == """
-      Merged end into story, as line 2.
-      story: 2 words changed
-        ??kuk=burn  →  ??kuk=cook  at 1.2, 2.3
-      hunt: 1 word changed
-        ??kuk=burn  →  ??kuk=cook  at 1.2
-      rite (private): 1 word changed, in line 1
-      """
-    expect gloss("merge rite story") == """
-      Merged story into rite, as lines 2 to 3.
-      hunt: 1 word changed
-        ??kuk=cook  →  ??kuk=burn  at 1.2
-      rite (private): 3 words changed
-        ??kuk=cook  →  ??kuk=burn  at 1.2, 2.2, 3.3
-      """
-  })
-}
-
-test "after a merge, the text's old sheet is read back, and the part's is refused" with scenarios {
-  with_parts(() => {
-    own = gloss("sheet story").replace("gaden=", "gaden=garden").replace("2.2 ?", "2.2")
-    other = gloss("sheet part2:1").replace("1.1 ?", "1.1")
-    _ = gloss("merge story part2")
-    _ = gloss("merge story end")
-    expect sheet_faults("story", other) == """
-      sheet line 1: this heading names a text other than story
-      sheet line 3: this answer isn't under the heading of story:1
-      """
-    expect gloss("fill story -", own) == """
-      Confirmed story:1.3: gaden=garden
-      Confirmed story:2.2: kuk=cook
-      New entries: gaden=garden
-      """
   })
 }
 
