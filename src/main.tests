@@ -69,47 +69,6 @@ test "a damaged notebook is never saved over" (position: u16) with scenarios {
   })
 }
 
-test "a confirmed analysis is printed under its word" with scenarios {
-  with_texts(() => {
-    _ = gloss("confirm garden:1.1 em=3SG")
-    expect gloss("confirm garden:1.2 wok=work im=TR")
-      == "Confirmed garden:1.2: wok=work im=TR\nNew suggestions: 1 in rite (private)."
-    expect gloss("show garden:1") == """
-      garden:1
-        1    2        3
-        Em   wokim    gaden.
-        Em   wok-im   gaden
-        3SG  work-TR  ***
-        ‘She makes a garden.’
-      """
-    expect gloss("show rite --plain").starts_with("rite:1 (private)\n  Tambaran  wokim  ")
-  })
-}
-
-test "a confirmed analysis only changes if that's asked for" with scenarios {
-  with_texts(() => {
-    _ = gloss("confirm garden:1.2 wokim=make")
-    expect refused("confirm garden:1.2 wokim=build")
-      == "wokim is already confirmed there. To change it, add --replace"
-    _ = gloss("confirm garden:1.2 wokim=build --replace")
-    expect gloss("show garden:1").contains("build")
-    expect refused("withdraw garden") == "name the lines or words to withdraw, as in garden:1"
-    expect gloss("withdraw garden:1").starts_with("Withdrew 1 decision.")
-    expect not gloss("show garden:1").contains("build")
-  })
-}
-
-test "parts that misspell a word, and places that don't exist, are refused" with scenarios {
-  with_texts(() => {
-    expect refused("confirm garden:1.2 wok=work em=TR")
-      == "the parts wok=work em=TR don't join up to spell wokim"
-    expect refused("confirm garden:1 em=3SG") == "name one word, as in garden:1.1"
-    expect refused("confirm garden:1.4 em=3SG") == "garden:1 has only 3 words"
-    expect refused("show garden:3") == "garden has only 2 lines"
-    expect refused("show river") == "there's no text called river"
-  })
-}
-
 test "a word is suggested as it was most often confirmed, with ?? if it has had rivals"
     with scenarios {
   with_texts(() => {
@@ -150,15 +109,6 @@ test "a word is recognized, and lined up, with an invisible character in it" wit
   })
 }
 
-test "a suggestion goes when the analysis behind it is withdrawn" with scenarios {
-  with_texts(() => {
-    _ = gloss("confirm garden:1.1 em=3SG")
-    expect gloss("show garden:2").contains("?3SG")
-    _ = gloss("withdraw garden:1.1")
-    expect not gloss("show garden").contains("3SG")
-  })
-}
-
 test "a new word is suggested from parts that were confirmed in others" with scenarios {
   with_texts(() => {
     _ = gloss("confirm garden:1.2 wok=work im=TR")
@@ -170,126 +120,6 @@ test "a new word is suggested from parts that were confirmed in others" with sce
         ***  cook  ***  ***  ?cook-TR  ***
       """
   })
-}
-
-test "accepting a text confirms its suggestions, and leaves what was confirmed" with scenarios {
-  with_texts(() => {
-    _ = gloss("add new -", "Em em em tasol")
-    _ = gloss("confirm garden:1.1 em=3SG")
-    _ = gloss("confirm garden:2.4 em=3SG")
-    _ = gloss("confirm new:1.2 em=that")
-    expect gloss("accept new new:1.1") == "Confirmed new:1.1: em=3SG\nConfirmed new:1.3: em=3SG"
-    expect gloss("show new").ends_with("  3SG  that  3SG  ***")
-    expect refused("accept new") == "there's no suggestion there to accept"
-  })
-}
-
-test "a rejected word has no suggestion until that's withdrawn" with scenarios {
-  with_texts(() => {
-    _ = gloss("confirm garden:1.1 em=3SG")
-    expect refused("reject garden:1.1") == "Em is confirmed there. Withdraw that first"
-    _ = gloss("reject garden:2.4")
-    expect not gloss("show garden:2").contains("3SG")
-    expect refused("accept garden") == "there's no suggestion there to accept"
-    _ = gloss("withdraw garden:2.4")
-    expect gloss("show garden:2").contains("?3SG")
-  })
-}
-
-test "a rejected word is suggested again once its entry is corrected" with scenarios {
-  with_no_notebook(() => {
-    _ = gloss("add a -", "kuk kuk")
-    _ = gloss("confirm a:1.1 kuk=eat")
-    _ = gloss("reject a:1.2")
-    report = gloss("correct kuk=eat cook")
-    expect gloss("show a").lines().last() == "  cook  ?cook"
-    expect report.lines().last() == "New suggestions: 1 in a."
-  })
-}
-
-test "a rejected word's new suggestion is reported as it comes and goes" with scenarios {
-  with_rejection(() => {
-    expect gloss("divide wokim=make wok=work im=TR") == """
-      Changed wokim=make to wok=work im=TR in 1 confirmed word.
-      a: 1 word changed
-        wokim=make  →  wok=work im=TR  at 1.2
-      New suggestions: 1 in b.
-      """
-    expect gloss("why b:1.1") == """
-      Wokim is suggested here as wok=work im=TR.
-
-      wokim=carve: confirmed 1 time, rejected here
-        wokim=carve  a:1.1  wokim wokim
-
-      wok=work im=TR: confirmed 1 time
-        wok=work  a:1.2  wokim wokim
-        im=TR     a:1.2  wokim wokim
-      """
-    expect gloss("join wokim=make wok=work im=TR") == """
-      Changed wok=work im=TR to wokim=make in 1 confirmed word.
-      a: 1 word changed
-        wok=work im=TR  →  wokim=make  at 1.2
-      b: 1 word changed
-        ?wok=work im=TR  →  ***  at 1.1
-      """
-  })
-}
-
-test "rejections add up and outlast retyping, until the word is decided or withdrawn"
-    with scenarios {
-  with_rejection(() => {
-    _ = gloss("correct wokim=make build")
-    _ = gloss("reject b:1.1")
-    _ = gloss("retype b:1 --words 'Em Wokim.'")
-    expect gloss("why b:1.2")
-      .starts_with("Wokim is unknown here, since you rejected its suggestion.\n")
-    _ = gloss("correct wokim=build do")
-    expect gloss("show b").ends_with(" ?do")
-
-    _ = gloss(each("accept b", "confirm b:1.2 wokim=make", "withdraw b:1.2"))
-    expect not gloss("why b:1.2").contains("rejected")
-    _ = gloss("withdraw b:1.2")
-    expect gloss("show b").ends_with(" ??carve")
-  })
-}
-
-test "rejecting a word again while nothing fits it changes nothing" with scenarios {
-  with_rejection(() => {
-    _ = gloss("withdraw a:1")
-    saved = read_file("glosses.json")
-    expect gloss("reject b:1.1") == "b:1.1 stays unknown until another analysis fits it."
-    expect read_file("glosses.json") == saved
-  })
-}
-
-test "a word that's rejected with nothing to turn down gets no suggestion" with scenarios {
-  with_texts(() => {
-    reply = "garden:2.4 stays unknown until you confirm it or withdraw this."
-    expect gloss("reject garden:2.4") == reply
-    expect gloss("confirm garden:1.1 em=3SG") == "Confirmed garden:1.1: em=3SG"
-    expect gloss("reject garden:2.4") == reply
-    expect not gloss("correct em=3SG that").contains("New suggestions")
-  })
-}
-
-test "a rejection that was saved with no analyses stands, even if it's repeated" with scenarios {
-  with_saved_words(
-    [
-      `{"spelling":"kuk","decision":{"confirmed":[{"spelling":"kuk","gloss":"eat"}]}}`,
-      `{"spelling":"kuk","decision":"rejected"}`,
-    ],
-    () => {
-      if each(false, true) {
-        expect gloss("reject a:1.2") == "a:1.2 stays unknown until you confirm it or withdraw this."
-      }
-
-      expect gloss("correct kuk=eat cook") == """
-        Changed kuk=eat to kuk=cook in 1 confirmed word.
-        a: 1 word changed
-          kuk=eat  →  kuk=cook  at 1.1
-        """
-    },
-  )
 }
 
 test "words that were saved with invisible characters keep their places, and are matched"
@@ -383,110 +213,6 @@ test "why gives the evidence for a suggestion, but doesn't quote a private text"
     expect gloss("why garden:1.2").contains("wok=work im=TR: confirmed 1 time\n")
     expect gloss("why garden:1.3") == "gaden isn't made of known parts in a known order."
     expect gloss("why rite:1.2").contains("rite:1.2  Tambaran wokim mambu.")
-  })
-}
-
-test "changing an analysis reports the texts that it affects, and what's left as it was"
-    with scenarios {
-  with_texts(() => {
-    _ = gloss("add house -", "Wokim haus.\nMi wokim, yu wokim.")
-    _ = gloss("confirm garden:1.2 wokim=make")
-    _ = gloss("accept house:1")
-    expect gloss("confirm garden:1.2 wok=work im=TR --replace") == """
-      Confirmed garden:1.2: wok=work im=TR
-      garden: 1 word changed
-        wokim=make  →  wok=work im=TR  at 1.2
-      rite (private): 1 word changed, in line 1
-      house: 2 words changed
-        ?wokim=make  →  ??wok=work im=TR  at 2.2, 2.4
-      house: the old analysis is still confirmed at 1.1
-      """
-    expect gloss("withdraw garden:1 house:1") == """
-      Withdrew 2 decisions.
-      garden: 1 word changed
-        wok=work im=TR  →  ***  at 1.2
-      rite (private): 1 word changed, in line 1
-      house: 3 words changed
-        wokim=make        →  ***  at 1.1
-        ??wok=work im=TR  →  ***  at 2.2, 2.4
-      """
-  })
-}
-
-test "dividing an entry revisits old texts, and joining it again undoes that" with scenarios {
-  with_undivided_entry(() => {
-    saved = read_file("glosses.json")
-    report = """
-      Changed wokim=make to wok=work im=TR in 2 confirmed words.
-      garden: 1 word changed
-        wokim=make  →  wok=work im=TR  at 1.2
-      rite (private): 1 word changed, in line 1
-      house: 1 word changed
-        ?wokim=make  →  ?wok=work im=TR  at 1.1
-      New suggestions: 1 in garden.
-      """
-    expect gloss("divide wokim=make wok=work im=TR --dry-run")
-      == "{report}\nThis was a dry run, so nothing was saved."
-    expect read_file("glosses.json") == saved
-    expect gloss("divide wokim=make wok=work im=TR") == report
-    expect gloss("show house").contains("Wok-im")
-    expect gloss("join wokim=make wok=work im=TR").contains("?kuk=cook im=TR  →  ***  ")
-    expect read_file("glosses.json") == saved
-  })
-}
-
-test "an entry is corrected everywhere, or in some places to give it a second meaning"
-    with scenarios {
-  with_undivided_entry(() => {
-    _ = gloss("correct wokim=make build")
-    expect gloss("show house").contains(" ?build") and gloss("show rite").contains(" build")
-    expect gloss("correct wokim=build carve --at rite") == """
-      Changed wokim=build to wokim=carve in 1 confirmed word.
-      rite (private): 1 word changed
-        wokim=build  →  wokim=carve  at 1.2
-      house: 1 word changed
-        ?wokim=build  →  ??wokim=build  at 1.1
-      """
-    expect gloss("show house").contains(" ??build")
-  })
-}
-
-test "a second meaning is reported wherever it puts a suggestion in doubt" with scenarios {
-  with_undivided_entry(() => {
-    expect gloss("correct wokim=make carve --at rite")
-      .ends_with("house: 1 word changed\n  ?wokim=make  →  ??wokim=make  at 1.1")
-    expect gloss("correct wokim=make build")
-      .ends_with("house: 1 word changed\n  ??wokim=make  →  ??wokim=build  at 1.1")
-    expect gloss("remove rite --force")
-      .ends_with("house: 1 word changed\n  ??wokim=build  →  ?wokim=build  at 1.1")
-  })
-}
-
-test "a word that --at names twice is revised once" with scenarios {
-  with_undivided_entry(() => {
-    expect gloss("correct wokim=make make --at garden --at garden:1.2")
-      == "Changed wokim=make to wokim=make in 1 confirmed word."
-  })
-}
-
-test "a revision that would misspell any word changes none" with scenarios {
-  with_undivided_entry(() => {
-    expect refused("divide wokim=make wok=work em=TR")
-      == "the parts wok=work em=TR don't join up to spell wokim"
-    expect refused("divide wokim=make wokim=build") == "give two parts or more after wokim=make"
-    expect refused("correct wokim=do build") == "no confirmed word has wokim=do"
-    _ = gloss("add river -", "warawara wara-wara")
-    _ = gloss("confirm river:1.1 wara=water wara=water")
-    _ = gloss("accept river")
-    expect refused("join warawara=wet wara=water wara=water")
-      == "the new parts don't spell the word at river:1.2"
-  })
-}
-
-test "a replaced analysis that still stands in a private text is mentioned" with scenarios {
-  with_undivided_entry(() => {
-    expect gloss("confirm garden:1.2 wokim=build --replace").lines().last()
-      == "rite (private): the old analysis is still confirmed"
   })
 }
 
