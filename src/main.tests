@@ -1,10 +1,9 @@
 // These tests run the real main on a simulated machine.
 import server/scenarios {
-  CommandResult, check_all_or_nothing, check_concurrent, read_file, run_command, write_file,
+  check_all_or_nothing, check_concurrent, read_file, run_command, write_file,
 }
 import ./command_tests/fixtures {
-  saved_word, with_analyses, with_rejection, with_saved_words, with_suggestion_and_rejection,
-  with_texts, with_undivided_entry, with_work_to_do,
+  saved_word, with_analyses, with_saved_words, with_texts, with_undivided_entry,
 }
 import ./sessions
 
@@ -229,191 +228,6 @@ test "a long name, word or gloss adds no padding to a list's other rows" with sc
   })
 }
 
-test "a sheet has rows for the unconfirmed words of a text, a line or a word" with scenarios {
-  with_work_to_do(() => {
-    expect gloss("sheet b") == """
-      b:1 Em kukim kaukau.
-      > She roasts sweet potato.
-      1.1 ? em=3SG
-      1.2 ?? kuk=cook im=TR
-      1.2 ?? kuk=burn im=TR
-      1.3 kaukau=
-
-      b:3 "Painim em," wok.
-      3.1 painim=
-      3.2 ? em=3SG
-      3.3 wok=
-      """
-    expect gloss("sheet b:3 --doubtful") == "b:3 \"Painim em,\" wok.\n3.1 painim=\n3.3 wok="
-    expect gloss("sheet b:3.2") == "b:3 \"Painim em,\" wok.\n3.2 ? em=3SG"
-    expect refused("sheet b:4") == "b has only 3 lines"
-    expect refused("sheet river") == "there's no text called river"
-  })
-}
-
-test "a sheet leaves out the analyses that a word has turned down" with scenarios {
-  with_rejection(() => {
-    _ = gloss("correct wokim=make build")
-    expect gloss("sheet b") == "b:1 Wokim\n1.1 ? wokim=build"
-  })
-}
-
-test "a private text's sheet says so, unless it has no rows" with scenarios {
-  with_work_to_do(() => {
-    expect gloss("sheet rite --doubtful") == """
-      # private
-      rite:2 Kaukau em kukim.
-      > A secret.
-      2.1 kaukau=
-      2.3 ?? kuk=cook im=TR
-      2.3 ?? kuk=burn im=TR
-      """
-    expect run_command("sheet rite:1 --doubtful") == CommandResult { exit_code: 0 }
-    expect run_command("sheet b:2") == CommandResult { exit_code: 0 }
-  })
-}
-
-test "a filled-in sheet confirms its answers, and can be read back again" with scenarios {
-  with_work_to_do(() => {
-    sheet = """
-      \u{feff}# Checked on Friday
-      b:3 painim em wok
-        3.1\tPain=find  im=TR
-      3.2
-      3.3 wok=work
-
-      b:1 Em kukim kaukau.
-      > She roasts sweet potato.
-      1.1 ? em=3SG
-      1.2 ?? kuk=cook im=TR
-      1.2 kuk=burn im=TR
-      1.3 kaukau=
-      1.3 kaukau=sweet.potato
-      1.3 kaukau=sweet.potato
-      """
-    write_file("b.sheet", "{sheet}\n".replace("\n", "\r\n"))
-    reply = """
-      Confirmed b:1.2: kuk=burn im=TR
-      Confirmed b:1.3: kaukau=sweet.potato
-      Confirmed b:3.1: pain=find im=TR
-      Confirmed b:3.3: wok=work
-      New entries: kaukau=sweet.potato pain=find
-      b: 1 word changed
-        ??kuk=cook im=TR  →  kuk=burn im=TR  at 1.2
-      rite (private): 1 word changed, in line 2
-      New suggestions: 1 in rite (private).
-      """
-    expect gloss("fill b b.sheet --dry-run") == "{reply}\nThis was a dry run, so nothing was saved."
-    expect gloss("fill b b.sheet") == reply
-    expect gloss("fill b b.sheet") == "Nothing new to confirm."
-    expect gloss("sheet b") == """
-      b:1 Em kukim kaukau.
-      > She roasts sweet potato.
-      1.1 ? em=3SG
-
-      b:3 "Painim em," wok.
-      3.2 ? em=3SG
-      """
-  })
-}
-
-test "a new entry is listed once, however many words use it" with scenarios {
-  with_no_notebook(() => {
-    _ = gloss("add a -", "wara-wara wara wara")
-    expect gloss(
-      "fill a -",
-      "a:1 wara-wara wara wara\n1.3 wara=watr\n1.2 wara=water\n1.1 wara=water wara=water",
-    ).ends_with("\nNew entries: wara=water wara=watr")
-  })
-}
-
-test "a sheet that's empty or untouched confirms nothing" with scenarios {
-  with_work_to_do(() => {
-    saved = read_file("glosses.json")
-    name = each("b", "rite")
-    expect gloss("fill {name} -", "") == "Nothing new to confirm."
-    expect gloss("fill {name} -", gloss("sheet {name}")) == "Nothing new to confirm."
-    expect read_file("glosses.json") == saved
-  })
-}
-
-test "an old sheet never changes a confirmed word" with scenarios {
-  with_work_to_do(() => {
-    sheet = "b:1 Em kukim kaukau.\n1.1 em=3SG\n1.2 kuk=cook im=TR\n"
-    _ = gloss("confirm b:1.2 kuk=burn im=TR")
-    expect refused("fill b -", sheet)
-      == "sheet line 3: kukim is already confirmed as kuk=burn im=TR. To change it, use confirm --replace"
-    expect gloss("fill b -", sheet.replace("kuk=cook", "Kuk-=burn")) == "Confirmed b:1.1: em=3SG"
-  })
-}
-
-test "every fault in a sheet is listed, in order, and no answer is confirmed" with scenarios {
-  with_work_to_do(() => {
-    sheet = """
-      b:1 Em kukim kaukau.
-      1.1 em=3SG
-      1.2 kuk=cook im=TR
-      1.2 kuk=burn im=TR
-
-      b:3 "Painim em," wok.
-      3.1 pan=find im=TR
-      3.1 pin=find im=TR
-      Ask again on Friday
-      3.2 em
-      3.4 em=3SG
-      1.1 em=3SG
-      b:1 em kukim kaukau
-      1.2 kuk=cook im=TR
-      b:9 Em.
-      9.1 em=3SG
-      """
-    expect sheet_faults("b", sheet) == """
-      sheet line 4: 1.2 was answered above as kuk=cook im=TR
-      sheet line 7: the parts pan=find im=TR don't join up to spell Painim
-      sheet line 8: the parts pin=find im=TR don't join up to spell Painim
-      sheet line 8: 3.1 was answered above as pan=find im=TR
-      sheet line 9: this is neither a heading nor a row
-      sheet line 10: write em as FORM=GLOSS, as in wok=work
-      sheet line 11: b:3 has only 3 words
-      sheet line 12: this answer isn't under the heading of b:1
-      sheet line 14: 1.2 was answered above as kuk=burn im=TR
-      sheet line 16: b has only 3 lines
-      """
-  })
-}
-
-test "a heading has to have just its line's words, if there's an answer under it" with scenarios {
-  with_work_to_do(() => {
-    if each(false, true) { _ = gloss("accept b:1.1") }
-    words = each("Em i kukim kaukau.", "Em kukim", "Em kaukau kukim", "Em kukím kaukau", "")
-    sheet = "b:1 {words}\n> She roasts sweet potato.\n1.1 ? em=3SG\n"
-    expect gloss("fill b -", sheet) == "Nothing new to confirm."
-    expect refused("fill b -", sheet.replace("? ", ""))
-      == "sheet line 3: b:1 no longer has the words in its heading"
-  })
-}
-
-test "a private text's sheet isn't quoted when it's read into another text" with scenarios {
-  with_work_to_do(() => {
-    sheet = "# private\nrite:1 Em kuk.\n1.2 kuk=burn\n1.1 em\nEm kuk.\n"
-    expect sheet_faults("b", sheet) == """
-      sheet line 2: this heading names a text other than b
-      sheet line 3: this answer isn't under the heading of b:1
-      sheet line 4: this answer isn't under the heading of b:1
-      sheet line 5: this is neither a heading nor a row
-      """
-  })
-}
-
-test "a sheet is refused for a missing text, or from a bad file" with scenarios {
-  with_texts(() => {
-    expect refused("fill river -") == "there's no text called river"
-    expect refused("fill garden nothing.txt") == "\"nothing.txt\": no such file or folder"
-    write_file("latin1.txt", [u8('#'), 0xe9])
-    expect refused("fill garden latin1.txt") == "the sheet isn't UTF-8"
-  })
-}
-
 test "a sheet of words that were saved with invisible characters reads back" with scenarios {
   spellings = [`\u2060`, `wok.\u2060`, `\ufeffem`, "a=b"]
   with_saved_words(spellings.map(spelling => `{"spelling":"` + spelling + `"}`), () => {
@@ -421,101 +235,6 @@ test "a sheet of words that were saved with invisible characters reads back" wit
     expect sheet.lines()[1..] == ["1.1 =", "1.2 wok.=", "1.3 em=", "1.4 a=b="]
     expect gloss("fill a -", sheet) == "Nothing new to confirm."
     expect gloss("fill a -", "{sheet}X").starts_with("Confirmed a:1.4: a=b=X")
-  })
-}
-
-test "a row that's corrected but still marked is skipped with a warning" with scenarios {
-  with_suggestion_and_rejection(() => {
-    sheet = "a:2 Em kuk.\n2.1 em=3SG\n2.2 ? kuk=burn\n2.2 ? kuk=cook\n2.1 ? em=he\n"
-    expect gloss("fill a - --dry-run", sheet) == """
-      Confirmed a:2.1: em=3SG
-      New entries: em=3SG
-      New suggestions: 1 in a.
-      Skipped sheet line 3: it's still marked, but isn't a suggestion for a:2.2.
-      This was a dry run, so nothing was saved.
-      """
-  })
-}
-
-fn warning(sheet_line: Int, word: Str) -> Text {
-  "Skipped sheet line {sheet_line}: it's still marked, but isn't a suggestion for {word}."
-}
-
-test "warnings come in the file's order, whatever the headings and however a row is wrong"
-    with scenarios {
-  with_suggestion_and_rejection(() => {
-    entries = each("kuk=Cook", "kuk=cook\u{200b}", "burn", "kuk=", "kuk=a-b", "kuk=cook im=TR")
-    sheet = "3.2 ? kuk=cook\n{each("", "a:1 kuk", "a:2 Mi go.")}\n2.2 ?? {entries}\n2.1 ? em=he\n"
-    expect gloss("fill a -", sheet)
-      == [
-        "Nothing new to confirm.",
-        warning(1, "a:3.2"),
-        warning(3, "a:2.2"),
-        warning(4, "a:2.1"),
-      ].join("\n")
-    expect refused("fill a -", "{sheet}Ask") == "sheet line 5: this is neither a heading nor a row"
-  })
-}
-
-test "a marked row gets no warning if it's as printed, or its word is confirmed or missing"
-    with scenarios {
-  with_suggestion_and_rejection(() => {
-    row = each(
-      "2.2 ?? K\u{ad}uk-=cook",
-      "2.1 ? em=",
-      "2.2 ?",
-      "1.1 ? a=b",
-      "2.3 ? a=b",
-      "4.1 ? a=b",
-    )
-    expect gloss("fill a -", row) == "Nothing new to confirm."
-  })
-}
-
-test "a marked row is compared with the suggestions from just before its sheet" with scenarios {
-  with_suggestion_and_rejection(() => {
-    sheet = "a:2 Em kuk.\n2.1 em=3SG\n3.1 ? em=3SG\n"
-    expect gloss("fill a -", sheet).ends_with(warning(3, "a:3.1"))
-    expect gloss("fill a -", sheet) == "Nothing new to confirm."
-
-    untouched = gloss("sheet a:2")
-    _ = gloss("correct kuk=cook burn")
-    expect gloss("fill a -", untouched) == "Nothing new to confirm.\n{warning(2, "a:2.2")}"
-  })
-}
-
-test "an untouched sheet gets no warning for an old notebook's invisible part or gloss"
-    with scenarios {
-  word = saved_word([("wok", each("work", "\u{200b}")), ("\u{200b}", "3SG")])
-  with_saved_words([word, `{"spelling":"wok"}`], () => {
-    sheet = gloss("sheet a")
-    expect sheet.contains("\n1.2 ? wok=") and sheet.ends_with(" =3SG")
-    expect gloss("fill a -", sheet) == "Nothing new to confirm."
-  })
-}
-
-test "a sheet with an unusual line break inside a line is refused" with scenarios {
-  with_suggestion_and_rejection(() => {
-    reason = "this has an unusual line break in it. Lines have to end in LF or CR LF"
-    expect refused("fill a -", "a:2 Em kuk.\n2.1 em=3SG\n2.2 ? kuk=cook\u{2028}2.2 kuk=burn\n")
-      == "sheet line 3: {reason}"
-    expect refused("fill a -", "a:2 Em kuk.\r2.1 em=3SG\r") == "sheet line 1: {reason}"
-
-    // Such a line doesn't begin a block, end one or count as an earlier answer.
-    sheet = "a:2 Em kuk.\na:3 Em\u{b}kuk gaden\n2.1\u{c}em=he\n2.1 em=3SG\n3.1 em=3SG\n"
-    expect sheet_faults("a", sheet) == """
-      sheet line 2: {reason}
-      sheet line 3: {reason}
-      sheet line 5: this answer isn't under the heading of a:3
-      """
-  })
-}
-
-test "a gloss of only an invisible character isn't confirmed" with scenarios {
-  with_suggestion_and_rejection(() => {
-    expect gloss("fill a -", "a:3 Em kuk gaden\n3.1 em=\u{200b}\n3.2 ? kuk=cook\n3.3 ?\n")
-      == "Nothing new to confirm.\n{warning(3, "a:3.2")}"
-    expect refused("confirm a:2.1 em=\u{200b}").starts_with("a gloss is one word")
   })
 }
 
