@@ -1,9 +1,9 @@
-import ./analysis { parse_entry }
+import ./analysis { entries }
 import ./transcript { parse_line }
 
-fn analyzed(utterance: Str, entries: Str) -> Line {
+fn analyzed(utterance: Str, typed: Str) -> Line {
   var line = parse_line(utterance)
-  expect line.words[0].confirm(entries.words().map(entry => parse_entry(entry)))
+  expect line.words[0].confirm(entries(typed))
   line
 }
 

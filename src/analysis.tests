@@ -1,6 +1,8 @@
+// Reads an analysis such as "wok=work im=TR". Other modules' tests use this too.
+pub fn entries(typed: Str) -> List<Entry> { typed.words().map(entry => parse_entry(entry)) }
+
 fn pieces(spelling: Str, typed: Str) -> Text? {
-  entries = typed.words().map(entry => parse_entry(entry))
-  (try cut(spelling, entries)).map(part => part.spelling).join("|")
+  (try cut(spelling, entries(typed))).map(part => part.spelling).join("|")
 }
 
 test "parts keep the word's own capitals, accents and apostrophes" {

@@ -1,12 +1,10 @@
-import ./analysis { notation, parse_entry }
+import ./analysis { entries, notation }
 
 fn analyses(confirmed: [Text], form: Str) -> List<Text> {
   var grammar = Grammar()
-  for typed in confirmed {
-    grammar.learn(typed.words().map(entry => parse_entry(entry)), 1)
-  }
+  for typed in confirmed { grammar.learn(entries(typed), 1) }
 
-  assemble(grammar, form).map(entries => notation(entries))
+  assemble(grammar, form).map(found => notation(found))
 }
 
 const verbs: List<Text> = ["na=1SG wok=work im=TR pa=PST", "wok=work im=TR", "kuk=cook"]

@@ -1,6 +1,4 @@
-import ./analysis { parse_entry }
-
-fn entries(typed: Str) -> List<Entry> { typed.words().map(entry => parse_entry(entry)) }
+import ./analysis { entries, parse_entry }
 
 test "every use in a word is revised, and an entry that only sounds the same is not" {
   revision = Revision.divide(parse_entry("ab=x"), entries("a=y b=Z"))
