@@ -80,3 +80,14 @@ test "an untouched sheet gets no warning for an old notebook's invisible part or
     expect gloss("fill a -", sheet) == "Nothing new to confirm."
   })
 }
+
+test "an untouched sheet gets no warning for a word that was edited to have a space"
+    with scenarios {
+  word = saved_word([("haus kuk", "kitchen")])
+  with_saved_words([word, `{"spelling":"haus kuk"}`], () => {
+    sheet = gloss("sheet a")
+    expect sheet.ends_with("\n1.2 ? haus kuk=kitchen")
+    expect gloss("fill a -", sheet) == "Nothing new to confirm."
+    expect gloss("fill a -", sheet.replace("? haus", "?")).ends_with(warning(2, "a:1.2"))
+  })
+}

@@ -1,5 +1,5 @@
 // Words, parts and glosses that an earlier release saved with invisible characters.
-import server/scenarios { read_file, run_command }
+import server/scenarios { read_file, run_command, write_file }
 import ../main { gloss }
 import ./fixtures { saved_word, with_saved_words }
 
@@ -31,6 +31,21 @@ test "a saved part that's wholly invisible doesn't stop its word from being corr
   with_saved_words([saved_word([("wok", "work"), ("\u{200b}", "3SG")])], () => {
     _ = gloss("correct wok=work do")
     expect gloss("show a").ends_with("  do-3SG")
+  })
+}
+
+test "a saved analysis that parts a letter from its accent is listed, but never suggested"
+    with scenarios {
+  parted = saved_word([("ke\u{200b}", "see"), ("\u{301}", "PST")])
+  with_saved_words([parted, saved_word([("ké", "eye")]), `{"spelling":"ké"}`], () => {
+    expect gloss("sheet a").lines()[1..] == ["1.3 ké="]
+
+    // A word that has turned analyses down passes over it, and doesn't count it as a rival.
+    _ = gloss("reject a:1.3")
+    _ = gloss("correct ké=eye face")
+    saved = read_file("glosses.json") else panic("it was just saved")
+    write_file("glosses.json", saved.replace_first("see", "look"))
+    expect gloss("sheet a").lines()[1..] == ["1.3 ? ke=look \u{301}=PST", "1.3 ? ké=face"]
   })
 }
 

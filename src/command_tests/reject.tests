@@ -110,3 +110,11 @@ test "a rejection that was saved with no analyses stands, even if it's repeated"
     },
   )
 }
+
+test "a barred word is saved as rejected, as earlier releases saved it" with scenarios {
+  with_texts(() => {
+    _ = gloss("reject garden:1.3")
+    saved = read_file("glosses.json") else panic("it was just saved")
+    expect saved.contains(`{"before":"","spelling":"gaden","after":".","decision":"rejected"}`)
+  })
+}
