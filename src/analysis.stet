@@ -28,39 +28,40 @@ pub fn Entry.notation(self) -> Text { "{@form}={@gloss}" }
 
 pub fn notation(entries: [Entry]) -> Text { entries.map(entry => entry.notation()).join(" ") }
 
-pub fn empty_if_invisible(gloss: Str) -> Str {
-  if gloss.chars.all(c => is_invisible(c)) { "" } else { gloss }
+// Splits FORM=GLOSS into its two sides, and checks neither. A form may have = in it.
+pub fn split_entry(typed: Str) -> (Str, Str)? {
+  (spelling, gloss) = typed.cut_last('=')
+  (spelling, try gloss)
 }
 
-pub fn parse_gloss(typed: Str) -> Gloss { parse_saved_gloss(empty_if_invisible(typed)) }
+// The gloss is empty, or looks it.
+pub fn is_blank_gloss(gloss: Str) -> Bool { gloss.chars.all(c => is_invisible(c)) }
 
-pub fn parse_entry(typed: Str) -> Entry {
-  entry = parse_saved_entry(typed)
-  Entry { ..entry, gloss: parse_gloss(entry.gloss) }
-}
+// What a typed entry is for. A blank gloss can't be recorded. But it can be looked up, since an
+// earlier release may have saved it, and it has to be named to be mended.
+pub type Purpose = record | look_up
 
-pub fn parse_entries(typed: [Text]) -> List<Entry> { typed.map(entry => parse_entry(entry)) }
+pub fn parse_gloss(typed: Str, purpose: Purpose = :record) -> Gloss {
+  if Gloss.of(typed) is some(gloss) and (purpose is :look_up or not is_blank_gloss(typed)) {
+    return gloss
+  }
 
-fn parse_saved_gloss(typed: Str) -> Gloss {
-  Gloss.of(typed) else fail refusal(
+  fail refusal(
     "a gloss is one word, such as go.down. It can't have -, + or = in it, or begin with ? or *"
   )
 }
 
-// For an entry that's only looked up. An earlier release may have saved it with an invisible gloss,
-// and it has to be named to be mended.
-pub fn parse_saved_entry(typed: Str) -> Entry {
-  (spelling, gloss) = typed.cut_last('=')
-  form = form_of(spelling)
-  if not form.is_empty() and gloss is some(label) {
-    return Entry { form, gloss: parse_saved_gloss(label) }
+pub fn parse_entry(typed: Str, purpose: Purpose = :record) -> Entry {
+  if split_entry(typed) is some((spelling, gloss)) {
+    form = form_of(spelling)
+    if not form.is_empty() { return Entry { form, gloss: parse_gloss(gloss, purpose) } }
   }
 
   fail refusal("write {typed} as FORM=GLOSS, as in wok=work")
 }
 
-pub fn parse_saved_entries(typed: [Text]) -> List<Entry> {
-  typed.map(entry => parse_saved_entry(entry))
+pub fn parse_entries(typed: [Text], purpose: Purpose = :record) -> List<Entry> {
+  typed.map(entry => parse_entry(entry, purpose))
 }
 
 pub spec fn joined(parts: [Part]) -> [u8] { parts.flat_map(part => part.spelling.bytes) }

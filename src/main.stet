@@ -5,9 +5,7 @@ import cli
 import io
 import system
 import ./aligned { Layout, default_width }
-import ./analysis {
-  parse_entries, parse_entry, parse_gloss, parse_saved_entries, parse_saved_entry,
-}
+import ./analysis { parse_entries, parse_entry, parse_gloss }
 import ./answers { FaultySheet }
 import ./changes
 import ./commands
@@ -179,16 +177,16 @@ fn run(options: Options) -> Text {
       dictionary.examples(
         excerpts,
         Suggestions.of(notebook.texts),
-        parse_saved_entry(entry),
+        parse_entry(entry, :look_up),
         layout,
       )
     }
     :correct(entry, gloss, scope) =>
-      revise(store, Revision.correct(parse_saved_entry(entry), parse_gloss(gloss)), scope)
+      revise(store, Revision.correct(parse_entry(entry, :look_up), parse_gloss(gloss)), scope)
     :divide(entry, parts, scope) =>
-      revise(store, Revision.divide(parse_saved_entry(entry), parse_entries(parts)), scope)
+      revise(store, Revision.divide(parse_entry(entry, :look_up), parse_entries(parts)), scope)
     :join(entry, parts, scope) =>
-      revise(store, Revision.join(parse_entry(entry), parse_saved_entries(parts)), scope)
+      revise(store, Revision.join(parse_entry(entry), parse_entries(parts, :look_up)), scope)
     :retype(line, retype) => store.update((edit notebook) => {
       commands.retype(edit notebook, parse_place(line), retype.words, retype.translation)
     })

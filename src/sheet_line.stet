@@ -1,7 +1,8 @@
 // What one line of a filled-in worksheet is, going by that line alone.
 import unicode
+import ./analysis { is_blank_gloss, split_entry }
 import ./place { Place, parse_place }
-import ./spelling { form_of, visible }
+import ./spelling { form_of }
 import ./transcript { parse_line }
 
 // The numbers count from 1, as they're typed.
@@ -48,7 +49,11 @@ fn is_line_break(c: Char) -> Bool {
 
 // `fields` are what follows a row's numbers.
 fn is_unanswered(fields: [Str]) -> Bool {
-  fields is [] | ["?" | "??"] or (fields is [form] and visible(form).ends_with("="))
+  match fields {
+    [] | ["?" | "??"] => true
+    [entry] => split_entry(entry) is some((_, gloss)) and is_blank_gloss(gloss)
+    else => false
+  }
 }
 
 pub fn forms_in(utterance: Str) -> List<Text> {

@@ -1,6 +1,6 @@
 // A worksheet: the unconfirmed words of a text, laid out to be filled in and read back.
 import unicode
-import ./analysis { empty_if_invisible, notation }
+import ./analysis { is_blank_gloss, notation, split_entry }
 import ./answers { MarkedRow }
 import ./notebook { Notebook }
 import ./place { Address, Place }
@@ -85,8 +85,8 @@ pub fn warnings(text: Transcript, earlier: Suggestions, marked: [MarkedRow]) -> 
 fn comparable(entries: Str) -> Text {
   unicode.words(entries)
     .map(entry => {
-      (spelling, some(gloss)) = entry.cut_last('=') else return copy entry
-      "{form_of(spelling)}={empty_if_invisible(gloss)}"
+      (spelling, gloss) = split_entry(entry) else return copy entry
+      "{form_of(spelling)}={if is_blank_gloss(gloss) { "" } else { gloss }}"
     })
     .join(" ")
 }
