@@ -2,10 +2,7 @@
 import ./aligned { Layout, default_width }
 import ./analysis { Entry, entries_of, notation }
 import ./answers { Answer, agree, fits, read_sheet }
-import ./changes {
-  Snapshot, report_move, reporting, still_confirmed, tells_of_affected, tells_of_analysis,
-  tells_of_move,
-}
+import ./changes { Snapshot, report_move, reporting, tells_of_affected, tells_of_move }
 import ./kept {
   changes_only_addresses, changes_only_answered, changes_only_places, confirms_nothing, has_answer,
   has_no_confirmed_word, is_confirmed_as, keeps_confirmed, marks_only, merges_only,
@@ -15,6 +12,7 @@ import ./listings
 import ./notebook { Notebook }
 import ./place { Address, Place }
 import ./refusal { refusal }
+import ./replaced { still_confirmed, tells_of_analysis }
 import ./revision { Revision }
 import ./suggestions { Suggestions }
 import ./transcript { Transcript, printable }

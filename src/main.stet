@@ -15,6 +15,7 @@ import ./kept { stays_private }
 import ./listings
 import ./place { Place, parse_place }
 import ./refusal { Refusal, refusal }
+import ./replaced
 import ./revision { Revision }
 import ./store { Store }
 import ./suggestions { Suggestions }
@@ -122,12 +123,12 @@ fn run(options: Options) -> Text {
   claim never uses Transcript.may_be_quoted except [
     changes.reporting,
     changes.report_move,
-    changes.still_confirmed,
+    replaced.still_confirmed,
     Excerpts.of,
   ]
   claim before changes.reporting(_, named, _) { names_all(options.command, named) }
   claim before changes.report_move(_, _, named) { names_all(options.command, named) }
-  claim before changes.still_confirmed(_, _, named) { names_all(options.command, named) }
+  claim before replaced.still_confirmed(_, _, named) { names_all(options.command, named) }
   claim before Excerpts.of(_, named) { names_all(options.command, named) }
   claim before Excerpts.select(_, wanted) {
     if wanted is some(name) { names_text(options.command, name) }
