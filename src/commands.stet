@@ -9,6 +9,7 @@ import ./kept {
   publishes_nothing, removes_only, retypes_only, revises_only,
 }
 import ./listings
+import ./marked_rows
 import ./notebook { Notebook }
 import ./place { Address, Place }
 import ./refusal { refusal }
@@ -16,7 +17,6 @@ import ./replaced { still_confirmed, tells_of_analysis }
 import ./revision { Revision }
 import ./suggestions { Suggestions }
 import ./transcript { Transcript, printable }
-import ./worksheet
 
 pub fn add(edit notebook: Notebook, text: Transcript) -> Text {
   claim if succeeds { notebook.texts == old notebook.texts + [text] }
@@ -148,7 +148,7 @@ pub fn fill(edit notebook: Notebook, name: Text, sheet: Str) -> Text {
   report = reporting(edit notebook, [name], (edit book, earlier) => {
     filled = read_sheet(book, name, sheet)
     confirmed = confirm_all(edit book, filled.answers)
-    warnings = worksheet.warnings(book.texts[book.find_text(name)], earlier, filled.marked)
+    warnings = marked_rows.warnings(book.texts[book.find_text(name)], earlier, filled.marked)
   })
 
   if confirmed.is_empty() { return "Nothing new to confirm.\n{warnings}" }

@@ -1,11 +1,9 @@
-// A worksheet: the unconfirmed words of a text, laid out to be filled in and read back.
-import unicode
-import ./analysis { is_blank_gloss, notation, split_entry }
-import ./answers { MarkedRow }
+// Prints a worksheet: the unconfirmed words of a text, laid out to be filled in and read back.
+import ./analysis { notation }
 import ./notebook { Notebook }
 import ./place { Address, Place }
 import ./spelling { form_of }
-import ./suggestions { Reading, Suggestions }
+import ./suggestions { Suggestions }
 import ./transcript { Transcript }
 import ./word { Word }
 
@@ -47,46 +45,7 @@ fn rows(word: Word, suggestions: Suggestions, only_doubtful: Bool) -> List<Text>
     :confirmed(_) => []
     :suggested(_, has_rivals) if only_doubtful and not has_rivals => []
     :suggested(_, _) =>
-      choices(word, reading, suggestions).map(choice => "{reading.mark()} {choice}")
-    :unknown => choices(word, reading, suggestions)
+      suggestions.offered(word).map(entries => "{reading.mark()} {notation(entries)}")
+    :unknown => ["{form_of(word.spelling)}="]
   }
-}
-
-// What follows the numbers and any mark, in each row of an unconfirmed word.
-fn choices(word: Word, reading: Reading, suggestions: Suggestions) -> List<Text> {
-  if reading is :unknown { return ["{form_of(word.spelling)}="] }
-  suggestions.offered(word).map(entries => notation(entries))
-}
-
-// Warns of each marked row that was edited or is out of date, unless its word is confirmed. `text`
-// already has the sheet's answers, and the `earlier` suggestions are from just before it got them.
-pub fn warnings(text: Transcript, earlier: Suggestions, marked: [MarkedRow]) -> Text {
-  var report = "", printed = Map<(Int, Int), List<Text>>()
-  for MarkedRow { sheet_line, row } in marked {
-    line = text.lines.get(row.line - 1) else continue
-    word = line.words.get(row.word - 1) else continue
-    if word.is_confirmed() { continue }
-
-    expected = printed.get_or_insert_by((row.line, row.word), () => {
-      choices(word, earlier.reading(word), earlier).map(choice => comparable(choice))
-    })
-
-    if not expected.has(comparable(row.entries.join(" "))) {
-      reason = "it's still marked, but isn't a suggestion for {text.name}:{row.line}.{row.word}"
-      report.add("Skipped sheet line {sheet_line}: {reason}.\n")
-    }
-  }
-
-  report
-}
-
-// Gives a row's entries with their forms as they're matched. They aren't parsed, since an old
-// notebook can suggest entries that can't be typed, such as one with an empty form.
-fn comparable(entries: Str) -> Text {
-  unicode.words(entries)
-    .map(entry => {
-      (spelling, gloss) = split_entry(entry) else return copy entry
-      "{form_of(spelling)}={if is_blank_gloss(gloss) { "" } else { gloss }}"
-    })
-    .join(" ")
 }
