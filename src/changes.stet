@@ -9,66 +9,35 @@ import ./word { Word }
 
 type Change { at: Address, was: Reading, now: Reading }
 
-// A notebook, with the suggestions that follow from it.
-pub type Snapshot { notebook: read Notebook, suggestions: Suggestions }
+// A notebook's words, and the suggestions that they're read with.
+pub data View { notebook: read Notebook, suggestions: Suggestions }
 
-pub fn Snapshot.of(notebook: Notebook) -> Snapshot {
-  // The claims about affected texts look through snapshots, so these have to be what `show` uses.
+// The notebook with its own suggestions.
+pub fn View.of(notebook: Notebook) -> View {
+  // The claims about affected texts look through views, so these have to be what `show` uses.
   claim result.notebook == notebook and result.suggestions == Suggestions.of(notebook.texts)
 
-  Snapshot { notebook, suggestions: Suggestions.of(notebook.texts) }
-}
-
-// Makes a change, and returns a report of the texts that it affects. It may remove a whole text,
-// but not add or move words. A private text's words are only given if it's among those `named`.
-// `change` is given the suggestions from just before it, which are slow to work out again.
-pub fn reporting<E>(
-  edit notebook: Notebook,
-  named: [Text],
-  change: fn(edit Notebook, Suggestions) fails E,
-) -> Text {
-  claim before Transcript.may_be_quoted(_, given) { given == named }
-  claim if succeeds {
-    tells_of_affected(result, Snapshot.of(old notebook), Snapshot.of(notebook))
-  }
-
-  original = copy notebook
-  before = Snapshot.of(original)
-  change(edit notebook, before.suggestions)
-  report_between(before, Snapshot.of(notebook), named)
-}
-
-// The same report, after lines have moved. Each word is compared in its new place with how it read
-// under the `earlier` suggestions.
-pub fn report_move(take earlier: Suggestions, notebook: Notebook, named: [Text]) -> Text {
-  claim before Transcript.may_be_quoted(_, given) { given == named }
-  claim tells_of_move(result, old earlier, notebook)
-
-  report_between(Snapshot { notebook, suggestions: earlier }, Snapshot.of(notebook), named)
-}
-
-pub spec fn tells_of_move(report: [u8], earlier: Suggestions, notebook: Notebook) -> Bool {
-  tells_of_affected(report, Snapshot { notebook, suggestions: earlier }, Snapshot.of(notebook))
+  View { notebook, suggestions: Suggestions.of(notebook.texts) }
 }
 
 // The report has the title of each text in which a word no longer reads as it did.
-pub spec fn tells_of_affected(report: [u8], before: Snapshot, after: Snapshot) -> Bool {
+pub spec fn tells_of_affected(report: [u8], before: View, after: View) -> Bool {
   every text in after.notebook.texts {
     if is_affected(text, before, after) { report.contains(text.title()) }
   }
 }
 
-spec fn is_affected(text: Transcript, before: Snapshot, after: Snapshot) -> Bool {
+spec fn is_affected(text: Transcript, before: View, after: View) -> Bool {
   any earlier in before.notebook.texts {
     earlier.name == text.name and lines_differ(earlier.lines, text.lines, before, after)
   }
 }
 
-spec fn lines_differ(was: [Line], now: [Line], before: Snapshot, after: Snapshot) -> Bool {
+spec fn lines_differ(was: [Line], now: [Line], before: View, after: View) -> Bool {
   any l in 0..min(was.size, now.size) { words_differ(was[l].words, now[l].words, before, after) }
 }
 
-spec fn words_differ(was: [Word], now: [Word], before: Snapshot, after: Snapshot) -> Bool {
+spec fn words_differ(was: [Word], now: [Word], before: View, after: View) -> Bool {
   any w in 0..min(was.size, now.size) {
     differs(before.suggestions.reading(was[w]), after.suggestions.reading(now[w]))
   }
@@ -85,7 +54,9 @@ spec fn differs(was: Reading, now: Reading) -> Bool {
   }
 }
 
-fn report_between(before: Snapshot, after: Snapshot, named: [Text]) -> Text {
+// Tells of the texts that read differently. Words are paired by their places, so `before` has to
+// have each of `after`'s. A private text's words are only given if it's among those `named`.
+pub fn report_between(before: View, after: View, named: [Text]) -> Text {
   claim before Transcript.may_be_quoted(_, given) { given == named }
   claim tells_of_affected(result, before, after)
 
@@ -110,7 +81,7 @@ fn report_between(before: Snapshot, after: Snapshot, named: [Text]) -> Text {
 }
 
 // Returns the changed words of the text at index `t`, and how many others have gained a suggestion.
-fn compare(t: Size, before: Snapshot, after: Snapshot) -> (List<Change>, Int) {
+fn compare(t: Size, before: View, after: View) -> (List<Change>, Int) {
   claim if is_affected(after.notebook.texts[t], before, after) { result.0.size + result.1 > 0 }
 
   text = after.notebook.texts[t]

@@ -2,7 +2,7 @@
 import ./aligned { Layout, default_width }
 import ./analysis { Entry, entries_of, notation }
 import ./answers { Answer, agree, fits, read_sheet }
-import ./changes { Snapshot, report_move, reporting, tells_of_affected, tells_of_move }
+import ./changes { View, report_between, tells_of_affected }
 import ./kept {
   changes_only_addresses, changes_only_answered, changes_only_places, confirms_nothing, has_answer,
   has_no_confirmed_word, is_confirmed_as, keeps_confirmed, marks_only, merges_only,
@@ -33,14 +33,16 @@ pub fn remove(edit notebook: Notebook, name: Str, is_forced: Bool) -> Text {
   }
 
   claim if succeeds {
-    tells_of_affected(result, Snapshot.of(old notebook), Snapshot.of(notebook))
+    tells_of_affected(result, View.of(old notebook), View.of(notebook))
   }
 
   if not is_forced and notebook.texts[notebook.find_text(name)].has_confirmed_word() {
     fail refusal("{name} has confirmed words. To lose them with it, add --force")
   }
 
-  report = reporting(edit notebook, [], (edit book, _) => book.remove(name))
+  original = copy notebook
+  notebook.remove(name)
+  report = report_between(View.of(original), View.of(notebook), [])
   "Removed {name}.\n{report}"
 }
 
@@ -48,15 +50,19 @@ pub fn merge(edit notebook: Notebook, name: Text, part: Str) -> Text {
   claim if succeeds { merges_only(old notebook.texts, notebook.texts, name, part) }
   claim publishes_nothing(old notebook.texts, notebook.texts)
   claim if succeeds {
-    tells_of_move(result, Suggestions.of(old notebook.texts), notebook)
+    before = View { notebook, suggestions: Suggestions.of(old notebook.texts) }
+    tells_of_affected(result, before, View.of(notebook))
   }
 
-  // Ties go by the notebook's order, so moving lines can change a suggestion in any text.
   earlier = Suggestions.of(notebook.texts)
   first = notebook.texts[notebook.find_text(name)].lines.size + 1
   notebook.merge(name, part)
   last = notebook.texts[notebook.find_text(name)].lines.size
-  "Merged {part} into {name}, {as_lines(first, last)}.\n{report_move(earlier, notebook, [name])}"
+
+  // Ties go by the notebook's order, so moving lines can change a suggestion in any text. No word
+  // has changed, so each is compared in its new place with how the earlier suggestions read it.
+  report = report_between(View { notebook, suggestions: earlier }, View.of(notebook), [name])
+  "Merged {part} into {name}, {as_lines(first, last)}.\n{report}"
 }
 
 fn as_lines(first: Int, last: Int) -> Text {
@@ -90,7 +96,7 @@ pub fn confirm(edit notebook: Notebook, place: Place, entries: [Entry], may_repl
   claim may_replace or keeps_confirmed(old notebook.texts, notebook.texts)
   claim place.word is not none or (fails and notebook == old notebook)
   claim if succeeds {
-    tells_of_affected(result, Snapshot.of(old notebook), Snapshot.of(notebook))
+    tells_of_affected(result, View.of(old notebook), View.of(notebook))
   }
 
   claim if succeeds
@@ -103,8 +109,9 @@ pub fn confirm(edit notebook: Notebook, place: Place, entries: [Entry], may_repl
   at = notebook.find_word(place)
   was = notebook.word(at).decision
   named = [place.text]
-  var report =
-    reporting(edit notebook, named, (edit book, _) => book.confirm(at, entries, may_replace))
+  original = copy notebook
+  notebook.confirm(at, entries, may_replace)
+  var report = report_between(View.of(original), View.of(notebook), named)
   if was is :confirmed(parts) and entries_of(parts) != entries {
     report.add(still_confirmed(notebook, parts, named))
   }
@@ -116,14 +123,14 @@ pub fn accept(edit notebook: Notebook, places: [Place]) -> Text {
   claim changes_only_places(old notebook.texts, notebook.texts, places)
   claim keeps_confirmed(old notebook.texts, notebook.texts)
   claim if succeeds {
-    tells_of_affected(result, Snapshot.of(old notebook), Snapshot.of(notebook))
+    tells_of_affected(result, View.of(old notebook), View.of(notebook))
   }
 
   addresses = notebook.find_all_words(places)
-  var accepted = List<Address>()
-  report =
-    reporting(edit notebook, names(places), (edit book, _) => accepted = book.accept(addresses))
+  original = copy notebook
+  accepted = notebook.accept(addresses)
   if accepted.is_empty() { fail refusal("there's no suggestion there to accept") }
+  report = report_between(View.of(original), View.of(notebook), names(places))
   accepted.map(at => confirmation(notebook, at)).join("") + report
 }
 
@@ -140,21 +147,21 @@ pub fn fill(edit notebook: Notebook, name: Text, sheet: Str) -> Text {
   }
 
   claim if succeeds {
-    tells_of_affected(result, Snapshot.of(old notebook), Snapshot.of(notebook))
+    tells_of_affected(result, View.of(old notebook), View.of(notebook))
   }
 
-  known = notebook.entries()
-  var confirmed = List<Address>(), warnings = ""
-  report = reporting(edit notebook, [name], (edit book, earlier) => {
-    filled = read_sheet(book, name, sheet)
-    confirmed = confirm_all(edit book, filled.answers)
-    warnings = marked_rows.warnings(book.texts[book.find_text(name)], earlier, filled.marked)
-  })
+  text_index = notebook.find_text(name)
+  filled = read_sheet(notebook, name, sheet)
+  original = copy notebook
+  confirmed = confirm_all(edit notebook, filled.answers).sorted_by(at => (at.line, at.word))
 
+  before = View.of(original)
+  warnings = marked_rows.warnings(notebook.texts[text_index], before.suggestions, filled.marked)
   if confirmed.is_empty() { return "Nothing new to confirm.\n{warnings}" }
-  confirmed.sort_by(at => (at.line, at.word))
+
   confirmations = confirmed.map(at => confirmation(notebook, at)).join("")
-  confirmations + new_entries(notebook, confirmed, known) + report + warnings
+  report = report_between(before, View.of(notebook), [name])
+  confirmations + new_entries(notebook, confirmed, original.entries()) + report + warnings
 }
 
 // Returns the words that weren't confirmed before.
@@ -236,7 +243,7 @@ pub fn withdraw(edit notebook: Notebook, places: [Place]) -> Text {
   claim changes_only_places(old notebook.texts, notebook.texts, places)
   claim confirms_nothing(old notebook.texts, notebook.texts)
   claim if succeeds {
-    tells_of_affected(result, Snapshot.of(old notebook), Snapshot.of(notebook))
+    tells_of_affected(result, View.of(old notebook), View.of(notebook))
   }
 
   // A slip of the keyboard mustn't undo a whole text's work.
@@ -246,15 +253,15 @@ pub fn withdraw(edit notebook: Notebook, places: [Place]) -> Text {
 
   addresses = notebook.find_all_words(places)
   count = Set.of(addresses).count(at => notebook.word(at).decision is not :open)
-  report = reporting(edit notebook, names(places), (edit book, _) => {
-    for at in addresses {
-      invariant changes_only_places(old notebook.texts, book.texts, places)
-      invariant confirms_nothing(old notebook.texts, book.texts)
+  original = copy notebook
+  for at in addresses {
+    invariant changes_only_places(old notebook.texts, notebook.texts, places)
+    invariant confirms_nothing(old notebook.texts, notebook.texts)
 
-      book.withdraw(at)
-    }
-  })
+    notebook.withdraw(at)
+  }
 
+  report = report_between(View.of(original), View.of(notebook), names(places))
   "Withdrew {count.with_noun("decision", "decisions")}.\n{report}"
 }
 
@@ -263,7 +270,7 @@ pub fn revise(edit notebook: Notebook, revision: Revision, places: [Place]) -> T
   claim places.is_empty() or changes_only_places(old notebook.texts, notebook.texts, places)
   claim revises_only(old notebook.texts, notebook.texts, revision.from)
   claim if succeeds {
-    tells_of_affected(result, Snapshot.of(old notebook), Snapshot.of(notebook))
+    tells_of_affected(result, View.of(old notebook), View.of(notebook))
   }
 
   scope = if places.is_empty() {
@@ -273,14 +280,13 @@ pub fn revise(edit notebook: Notebook, revision: Revision, places: [Place]) -> T
   }
 
   addresses = Set.of(notebook.find_all_words(scope))
+  original = copy notebook
   var count = 0
-  report = reporting(edit notebook, names(places), (edit book, _) => {
-    for at in addresses {
-      invariant places.is_empty() or changes_only_places(old notebook.texts, book.texts, places)
+  for at in addresses {
+    invariant places.is_empty() or changes_only_places(old notebook.texts, notebook.texts, places)
 
-      if book.revise(at, revision) { count += 1 }
-    }
-  })
+    if notebook.revise(at, revision) { count += 1 }
+  }
 
   if count == 0 {
     fail refusal(
@@ -289,5 +295,6 @@ pub fn revise(edit notebook: Notebook, revision: Revision, places: [Place]) -> T
   }
 
   words = count.with_noun("confirmed word", "confirmed words")
+  report = report_between(View.of(original), View.of(notebook), names(places))
   "Changed {notation(revision.from)} to {notation(revision.to)} in {words}.\n{report}"
 }

@@ -121,13 +121,11 @@ fn run(options: Options) -> Text {
   // Whatever decides which private texts to quote is only told of those that the command line
   // names.
   claim never uses Transcript.may_be_quoted except [
-    changes.reporting,
-    changes.report_move,
+    changes.report_between,
     replaced.still_confirmed,
     Excerpts.of,
   ]
-  claim before changes.reporting(_, named, _) { names_all(options.command, named) }
-  claim before changes.report_move(_, _, named) { names_all(options.command, named) }
+  claim before changes.report_between(_, _, named) { names_all(options.command, named) }
   claim before replaced.still_confirmed(_, _, named) { names_all(options.command, named) }
   claim before Excerpts.of(_, named) { names_all(options.command, named) }
   claim before Excerpts.select(_, wanted) {
