@@ -177,7 +177,7 @@ pub fn Notebook.accept(edit self, addresses: [Address]) -> List<Address> {
 pub fn Notebook.reject(edit self, at: Address) {
   claim keeps_confirmed(old @texts, @texts)
   claim changes_only_word(old @texts, @texts, at)
-  claim if succeeds { @word(at).decision is :rejected | :turned_down(_) }
+  claim if succeeds { @word(at).decision is :barred | :turned_down(_) }
   claim if succeeds and (old self).word(at).takes_suggestions() {
     every candidate in Evidence.of(old @texts).candidates(form_of(@word(at).spelling)) {
       @word(at).decision is :turned_down(analyses) and analyses.has(candidate.entries)

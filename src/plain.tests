@@ -5,7 +5,7 @@ import ./model { Analysis, Example, form_of, spells }
 // The numbers count from 1, as they're typed.
 pub data Place { text: Text, line: Int? = none, word: Int? = none }
 
-pub type Decision = open | turned_down(List<Analysis>) | rejected | confirmed(Analysis)
+pub type Decision = open | turned_down(List<Analysis>) | barred | confirmed(Analysis)
 
 // `listed` has the analyses that `why` lists. The model allows any order among those that tie, so
 // it's told which the program chose.
@@ -59,7 +59,7 @@ pub fn Word.turned_down(self) -> List<Analysis> {
 }
 
 pub fn Word.offered(self) -> List<Analysis> {
-  if @decision is :rejected | :confirmed(_) { return [] }
+  if @decision is :barred | :confirmed(_) { return [] }
   @listed.filter(analysis => not @turned_down().has(analysis))
 }
 
@@ -217,9 +217,9 @@ fn Book.reject(edit self, place: Place) {
     fail refused("{word.spelling} is confirmed there. Withdraw that first")
   }
 
-  if word.decision is :rejected { return }
+  if word.decision is :barred { return }
   analyses = word.turned_down() + word.listed
-  word.decision = if analyses.is_empty() { :rejected } else { :turned_down(analyses) }
+  word.decision = if analyses.is_empty() { :barred } else { :turned_down(analyses) }
 }
 
 fn Book.withdraw(edit self, places: [Place]) {

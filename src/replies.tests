@@ -150,7 +150,7 @@ pub fn reply(request: Request, was: Book, now: Book) -> List<Text> {
     :fill(name, rows) => filled(was, now, name) + warnings(was, now, name, rows)
     :reject(place) => {
       word = now.word(place)
-      until = if word.decision is :rejected {
+      until = if word.decision is :barred {
         "you confirm it or withdraw this"
       } else {
         "another analysis fits it"

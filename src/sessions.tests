@@ -33,7 +33,7 @@ fn is_rare(edit rng: Rng) -> Bool { rng.below(6) == 0 }
 
 // Rejected words are few, so they're drawn more than their share.
 fn draw_word(edit rng: Rng, book: Book) -> Word {
-  rejected = book.words.filter(word => word.decision is :turned_down(_) | :rejected)
+  rejected = book.words.filter(word => word.decision is :turned_down(_) | :barred)
   if not rejected.is_empty() and is_rare(edit rng) { return one_of(edit rng, rejected) }
   one_of(edit rng, book.words)
 }
@@ -298,7 +298,7 @@ fn check_saved(edit book: Book) {
     actual = saved.texts[saved.find_text(word.text)].lines[word.line - 1].words[word.number - 1]
     expect actual.spelling == word.spelling
     expect (actual.decision is :open) == (word.decision is :open)
-    expect (actual.decision is :rejected) == (word.decision is :rejected)
+    expect (actual.decision is :barred) == (word.decision is :barred)
     word.listed = evidence.candidates(form_of(word.spelling))
       .map(candidate => candidate.entries.map(entry => (entry.form, copy entry.gloss[..])))
     check_listed(word, examples)

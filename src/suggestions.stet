@@ -11,7 +11,7 @@ pub type Reading = unknown | suggested(parts: List<Part>, has_rivals: Bool) | co
 pub fn Reading.of(word: Word, candidates: [Candidate]) -> Reading {
   match word.decision {
     :confirmed(parts) => :confirmed(parts)
-    :rejected => :unknown
+    :barred => :unknown
     :open => {
       best = candidates.first() else return :unknown
       :suggested(cut(word.spelling, best.entries) else return :unknown, candidates.size > 1)
@@ -42,7 +42,7 @@ pub fn Suggestions.of(texts: [Transcript]) -> Suggestions {
   claim every text in texts {
     every line in text.lines {
       every word in line.words {
-        word.decision is :rejected | :confirmed(_) or result.by_form.has(form_of(word.spelling))
+        word.decision is :barred | :confirmed(_) or result.by_form.has(form_of(word.spelling))
       }
     }
   }

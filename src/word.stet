@@ -6,9 +6,12 @@ import ./analysis { Entry, Part, cut, entries_of, joined, spell }
 // they can't go out of date, or be mistaken for evidence.
 pub type Decision =
   | open
-  | rejected  // Nothing is to be suggested, whatever the notebook learns.
+  | barred  // Nothing is to be suggested, whatever the notebook learns.
   | confirmed(List<Part>)
   | turned_down(List<List<Entry>>)  // These analyses are wrong, but another may be suggested.
+
+// Notebooks keep the name from when barring was the only way to reject a word.
+pub Decision is Json { barred as "rejected" }
 
 // `before` and `after` are the punctuation around the word.
 pub type Word {
@@ -27,7 +30,8 @@ pub fn Word.written(self) -> Text { "{@before}{@spelling}{@after}" }
 
 pub fn Word.is_confirmed(self) -> Bool { @decision is :confirmed(_) }
 
-pub fn Word.is_rejected(self) -> Bool { @decision is :rejected | :turned_down(_) }
+// `reject` turns down a word's analyses, or bars the word if there are none.
+pub fn Word.is_rejected(self) -> Bool { @decision is :barred | :turned_down(_) }
 
 // A word uses no entries until it's confirmed.
 pub fn Word.entries(self) -> List<Entry> {
@@ -63,7 +67,7 @@ pub fn Word.inherit(edit self, earlier: Word) -> Bool {
 }
 
 pub fn Word.reject(edit self, analyses: [List<Entry>]) {
-  claim @decision is :rejected | :turned_down(_)
+  claim @decision is :barred | :turned_down(_)
 
   // Just these are turned down, on top of any that were before.
   claim if (old self).takes_suggestions() {
@@ -72,10 +76,10 @@ pub fn Word.reject(edit self, analyses: [List<Entry>]) {
     }
   }
 
-  if @decision is :rejected { return }
+  if @decision is :barred { return }
   var all: List<List<Entry>> = if @decision is :turned_down(earlier) { earlier } else { [] }
   all.append(analyses.filter(entries => not @has_turned_down(entries)))
-  @decision = if all.is_empty() { :rejected } else { :turned_down(all) }
+  @decision = if all.is_empty() { :barred } else { :turned_down(all) }
 }
 
 pub fn Word.withdraw(edit self) { @decision = :open }
