@@ -17,9 +17,7 @@ pub fn Reading.of(word: Word, candidates: [Candidate]) -> Reading {
       :suggested(cut(word.spelling, best.entries) else return :unknown, candidates.size > 1)
     }
     :turned_down(_) => {
-      others = candidates
-        .filter_map(candidate => cut(word.spelling, candidate.entries))
-        .filter(parts => not word.has_turned_down(entries_of(parts)))
+      others = remaining_cuts(word, candidates)
       :suggested(others.first() else return :unknown, others.size > 1)
     }
   }
@@ -99,9 +97,22 @@ pub fn Suggestions.reading(self, word: Word) -> Reading {
   Reading.of(word, [])
 }
 
-// The analyses that `why` lists for a suggested word, less those that it has turned down.
+// What a sheet lists for a suggested word: all that `why` lists, less what the word has turned
+// down.
 pub fn Suggestions.offered(self, word: Word) -> List<List<Entry>> {
   @by_form[form_of(word.spelling)]
     .map(candidate => candidate.entries)
     .filter(entries => not word.has_turned_down(entries))
+}
+
+// What the word can show, which may be less than is `offered`. An old notebook can have an analysis
+// that `cut` refuses, such as one that parts a letter from its accent, and a sheet still lists
+// that.
+//
+// This asks about the parts and not the candidate, since the claims on `reading` are about what's
+// shown, and `cut` isn't proved to keep the forms. `offered` needs no parts, and cutting is slow.
+fn remaining_cuts(word: Word, candidates: [Candidate]) -> List<List<Part>> {
+  candidates
+    .filter_map(candidate => cut(word.spelling, candidate.entries))
+    .filter(parts => not word.has_turned_down(entries_of(parts)))
 }
