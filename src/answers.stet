@@ -1,11 +1,10 @@
 // Finds the answers on a filled-in worksheet, and checks them against the notebook.
 import ./analysis { Entry, cut, entries_of, misspelling, notation, parse_entries }
-import ./kept { is_word_of }
+import ./answered { agree, are_answers_in, fits }
 import ./notebook { Notebook }
 import ./place { Address, Place }
 import ./refusal { refusal }
 import ./sheet_line { Row, SheetLine, forms_in }
-import ./transcript { Transcript }
 import ./word { Word }
 
 // `sheet_line` is the place in the file, counting from 1.
@@ -18,39 +17,6 @@ pub data FaultySheet { faults: List<Fault> }
 
 // The rows under one of the text's headings.
 type Block { line: Int, is_outdated: Bool }
-
-// These are just the answers that the sheet's lines give, for words of the text of this name.
-spec fn are_answers_in(answers: [Answer], lines: [Str], texts: [Transcript], name: Str) -> Bool {
-  every answer in answers {
-    is_word_of(texts, name, answer.at) and any typed in lines { gives(typed, answer) }
-  }
-    and every typed in lines {
-      SheetLine.of(typed) is not :answer(_) or any answer in answers { gives(typed, answer) }
-    }
-}
-
-spec fn gives(typed: Str, answer: Answer) -> Bool {
-  SheetLine.of(typed) is :answer(row)
-    and row.line == answer.at.line + 1
-    and row.word == answer.at.word + 1
-    and parse_entries(row.entries) returns entries
-    and entries == answer.entries
-}
-
-pub spec fn agree(answers: [Answer]) -> Bool {
-  every one in answers {
-    every other in answers { one.at != other.at or one.entries == other.entries }
-  }
-}
-
-// The word is already confirmed with these entries, or else can be.
-pub spec fn fits(word: Word, entries: [Entry]) -> Bool {
-  if word.decision is :confirmed(parts) {
-    entries_of(parts) == entries
-  } else {
-    cut(word.spelling, entries) is not none
-  }
-}
 
 // Returns every answer, even those that are to be passed over, or else fails with every fault.
 pub fn read_sheet(notebook: Notebook, name: Str, sheet: Str) -> FilledSheet {

@@ -1,12 +1,13 @@
 // The commands that change the notebook. Each returns what to tell the linguist.
 import ./aligned { Layout, default_width }
 import ./analysis { Entry, entries_of, notation }
-import ./answers { Answer, agree, fits, read_sheet }
+import ./answered { agree, changes_only_answered, fits, has_answer, is_confirmed_as }
+import ./answers { Answer, read_sheet }
 import ./changes { View, report_between, tells_of_affected }
 import ./kept {
-  changes_only_addresses, changes_only_answered, changes_only_places, confirms_nothing, has_answer,
-  has_no_confirmed_word, is_confirmed_as, keeps_confirmed, marks_only, merges_only,
-  publishes_nothing, removes_only, retypes_only, revises_only,
+  changes_only_addresses, changes_only_places, confirms_nothing, has_no_confirmed_word,
+  keeps_confirmed, marks_only, merges_only, publishes_nothing, removes_only, retypes_only,
+  revises_only,
 }
 import ./listings
 import ./marked_rows

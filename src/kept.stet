@@ -1,8 +1,7 @@
 // Terms for the claims about what a change has to leave alone. Most compare the texts as they were
 // with the texts as they are now. None of this is run.
-import ./analysis { Entry, cut, entries_of, parse_entries }
+import ./analysis { Entry }
 import ./place { Address, Place }
-import ./sheet_line { SheetLine }
 import ./transcript { Line, Transcript }
 import ./word { Decision, Word }
 
@@ -29,7 +28,7 @@ spec fn is_same_word(was: Word, now: Word) -> Bool {
 
 // Nothing differs but decisions, and each word whose decision does is one that `may_change` allows.
 // It's given the indexes of the word's text, its line and the word.
-spec fn changes_only(
+pub spec fn changes_only(
   was: [Transcript],
   now: [Transcript],
   may_change: fn(Int, Int, Int) -> Bool,
@@ -94,45 +93,6 @@ spec fn has_entries(word: Word, entries: [Entry]) -> Bool {
   word.decision is :confirmed(parts) and every entry in entries {
     any part in parts { part.entry() == entry }
   }
-}
-
-// Each word that changes is in the text of this name, and a line of the sheet answers it.
-pub spec fn changes_only_answered(
-  was: [Transcript],
-  now: [Transcript],
-  name: Str,
-  sheet: [Str],
-) -> Bool {
-  changes_only(
-    was,
-    now,
-    (t, l, w) => was[t].name == name and any typed in sheet {
-      SheetLine.of(typed) is :answer(row) and row.line == l + 1 and row.word == w + 1
-    },
-  )
-}
-
-// If this line of a sheet is an answer, its word is confirmed with it.
-pub spec fn has_answer(text: Transcript, typed: Str) -> Bool {
-  if SheetLine.of(typed) is :answer(row) {
-    parse_entries(row.entries) returns entries
-      and text.lines.get(row.line - 1) is some(line)
-      and line.words.get(row.word - 1) is some(word)
-      and is_confirmed_as(word, entries)
-  }
-}
-
-// The word's parts have these entries, or are the ones that `confirm` would cut for them.
-pub spec fn is_confirmed_as(word: Word, entries: [Entry]) -> Bool {
-  word.decision is :confirmed(parts)
-    and (entries_of(parts) == entries or cut(word.spelling, entries) == parts)
-}
-
-pub spec fn is_word_of(texts: [Transcript], name: Str, at: Address) -> Bool {
-  at.text < texts.size
-    and texts[at.text].name == name
-    and at.line < texts[at.text].lines.size
-    and at.word < texts[at.text].lines[at.line].words.size
 }
 
 pub spec fn is_in(texts: [Transcript], at: Address, places: [Place]) -> Bool {
