@@ -112,46 +112,6 @@ pub spec fn confirmed_in(words: [Word]) -> [(Text, Decision)] {
   words.filter(word => word.decision is :confirmed(_)).map(word => (word.spelling, word.decision))
 }
 
-spec fn have_same_decisions(was: [Word], now: [Word]) -> Bool {
-  now.size == was.size and every w in 0..was.size {
-    now[w].spelling == was[w].spelling and now[w].decision == was[w].decision
-  }
-}
-
-pub spec fn are_open(words: [Word]) -> Bool {
-  every w in 0..words.size { words[w].decision is :open }
-}
-
-// Two lines that agree at their starts and ends, and have no confirmed word between those.
-pub proof fn same_ends(was: [Word], now: [Word], front: Int, back: Int) {
-  require 0 <= front, 0 <= back, front + back <= was.size, front + back <= now.size
-  require have_same_decisions(was[..front], now[..front])
-  require have_same_decisions(was[was.size - back..], now[now.size - back..])
-  require every w in front..was.size - back { was[w].decision is not :confirmed(_) }
-  require are_open(now[front..now.size - back])
-  claim confirmed_in(now) == confirmed_in(was)
-
-  same_confirmed(was[..front], now[..front])
-  same_confirmed(was[was.size - back..], now[now.size - back..])  // The ends agree too.
-  without_middle(was, front, was.size - back)  // No confirmed word is lost from the middle,
-  without_middle(now, front, now.size - back)  // and none is added there.
-}
-
-proof fn same_confirmed(was: [Word], now: [Word]) {
-  require have_same_decisions(was, now)
-  claim confirmed_in(now) == confirmed_in(was)
-
-  if was.size > 0 { same_confirmed(was[..was.size - 1], now[..now.size - 1]) }
-}
-
-proof fn without_middle(words: [Word], start: Int, end: Int) {
-  require 0 <= start <= end <= words.size
-  require every w in start..end { words[w].decision is not :confirmed(_) }
-  claim confirmed_in(words) == confirmed_in(words[..start]) + confirmed_in(words[end..])
-
-  prove confirmed_in(words[start..end]) == []
-}
-
 // Only the line at this place differs, and it has just the confirmed words that it had.
 pub spec fn retypes_only(was: [Transcript], now: [Transcript], place: Place) -> Bool {
   now.size == was.size and every t in 0..was.size {

@@ -1,7 +1,9 @@
 // A text, and how it's read from a transcript: one utterance on each line, optionally followed by
 // a line that begins with > and holds its free translation.
+part retyping
+
 import unicode
-import ./kept { are_open, confirmed_in, same_ends }
+import ./kept { confirmed_in }
 import ./refusal { Refusal, refusal }
 import ./spelling { form_of, is_invisible }
 import ./word { Word }
@@ -48,6 +50,10 @@ pub fn Line.written(self) -> Text {
   if @opening.is_empty() or words.is_empty() { @opening + words } else { "{@opening} {words}" }
 }
 
+spec fn are_open(words: [Word]) -> Bool {
+  every w in 0..words.size { words[w].decision is :open }
+}
+
 pub fn parse_line(utterance: Str) -> Line {
   claim are_open(result.words)
 
@@ -65,41 +71,6 @@ pub fn parse_line(utterance: Str) -> Line {
   }
 
   line
-}
-
-// Replaces the line's words. Those that are the same at its start and its end keep their decisions,
-// and none of the rest may be confirmed, or be rejected and typed again.
-pub fn Line.retype(edit self, utterance: Str) {
-  claim confirmed_in(@words) == confirmed_in(old @words)
-  claim @translation == old @translation
-
-  var line = Line { ..parse_line(utterance), translation: @translation }
-  shorter = min(@words.size, line.words.size)
-  var front = 0, back = 0
-  while front < shorter and line.words[front].inherit(@words[front]) { front += 1 }
-
-  while front + back < shorter {
-    if not line.words[line.words.size - 1 - back].inherit(@words[@words.size - 1 - back]) { break }
-    back += 1
-  }
-
-  for at in front..@words.size - back {
-    if @words[at].is_confirmed() { fail lost_decision(at, "confirmed") }
-  }
-
-  new_forms = Set.of(line.words[front..line.words.size - back].map(word => form_of(word.spelling)))
-  for at in front..@words.size - back {
-    if @words[at].is_rejected() and new_forms.has(form_of(@words[at].spelling)) {
-      fail lost_decision(at, "rejected")
-    }
-  }
-
-  proof same_ends(@words, line.words, front, back)
-  self = line
-}
-
-fn lost_decision(at: Int, decision: Str) -> Refusal {
-  refusal("word {at + 1} is {decision}. Withdraw it first, or retype one spot at a time")
 }
 
 // Tabs become spaces. Other control characters would garble the aligned text, so this returns none.
