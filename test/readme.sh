@@ -1,5 +1,5 @@
 #!/bin/sh
-# Runs the session in README.md as it's written, and compares all that it prints.
+# Runs the examples in README.md in order, as they're written, and compares all that they print.
 set -e
 
 sed -n '/^```console$/,/^```$/p' "$(dirname "$0")/../README.md" | grep -v '^```' > expected
