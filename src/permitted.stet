@@ -22,11 +22,11 @@ spec fn may_save(command: Command, was: [Transcript], now: [Transcript]) -> Bool
     :withdraw(typed) => changes_only_there(was, now, typed) and kept.confirms_nothing(was, now)
     :fill(name, _) =>
       kept.changes_only_places(was, now, [Place { text: name }]) and kept.keeps_confirmed(was, now)
-    :correct(entry, _, scope) | :divide(entry, _, scope) => parse_entry(
-      entry, :look_up,
-    ) returns revised
-      and kept.revises_only(was, now, [revised])
-      and (scope.at.is_empty() or changes_only_there(was, now, scope.at))
+    :correct(entry, _, scope) | :divide(entry, _, scope) => {
+      parse_entry(entry, :look_up) returns revised
+        and kept.revises_only(was, now, [revised])
+        and (scope.at.is_empty() or changes_only_there(was, now, scope.at))
+    }
     :join(_, parts, scope) => parse_entries(parts, :look_up) returns revised
       and kept.revises_only(was, now, revised)
       and (scope.at.is_empty() or changes_only_there(was, now, scope.at))
